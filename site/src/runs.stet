@@ -1,0 +1,70 @@
+// Cuts a line at its sharp points, into smooth runs of evenly spaced points.
+import ./vector { Vector, turn_between }
+
+// The meters between a run's points.
+pub const spacing = 0.1
+
+// A point is sharp if the line swings by `sharp_angle` radians within `reach` points of it.
+const reach = 4
+const sharp_angle = 1.15
+
+const smoothing_passes = 4
+
+pub fn split(line: [Vector]) -> List<List<Vector>> {
+  points = resampled(line)
+  var runs = List<List<Vector>>(), start = 0
+  if points.size < 2 { return runs }
+  for end in sharp_points(points) + [points.size - 1] {
+    runs.push(smoothed(points[start..end + 1]))
+    start = end
+  }
+
+  runs
+}
+
+fn resampled(line: [Vector]) -> List<Vector> {
+  var points = List<Vector>(), next = 0.0
+  for i in 1..line.size {
+    step = line[i - 1].distance(line[i])
+    while next < step {
+      points.push(line[i - 1].mix(line[i], next / step))
+      next += spacing
+    }
+
+    next -= step
+  }
+
+  if line.last() is some(end) and next < spacing / 2.0 { points.push(end) }
+  points
+}
+
+// A corner makes several points in a row look sharp, so only the sharpest of them counts.
+fn sharp_points(points: [Vector]) -> List<Int> {
+  swings = List.filled_by(points.size, i => swing_at(points, i))
+  var found = List<Int>()
+  for i, swing in swings {
+    if swing < sharp_angle or i - (found.last() else 0) <= reach { continue }
+    if swings[i - 2..i + 3].all(other => other <= swing) { found.push(i) }
+  }
+
+  found
+}
+
+fn swing_at(points: [Vector], i: Int) -> F64 {
+  if i < reach or i + reach >= points.size { return 0.0 }
+  (before, after) = (points[i] - points[i - reach], points[i + reach] - points[i])
+  turn_between(before.angle(), after.angle()).abs()
+}
+
+// Takes out the shake of a hand, and leaves both ends where they are.
+fn smoothed(run: [Vector]) -> List<Vector> {
+  var points: List<Vector> = run
+  for _ in 0..smoothing_passes {
+    rough = copy points
+    for i in 1..rough.size - 1 {
+      points[i] = rough[i - 1].mix(rough[i + 1], 0.5).mix(rough[i], 0.5)
+    }
+  }
+
+  points
+}

@@ -1,0 +1,25 @@
+import ./shapes { circle, humps, line }
+
+test "a circle has no sharp point" { expect split(circle(each(0.5, 2.0, 8.0))).size == 1 }
+
+test "a zigzag is cut once at each of its points" {
+  runs = split(line([(0.0, 0.0), (2.0, 5.0), (4.0, 0.0), (6.0, 5.0)]))
+  expect runs.size == 3
+  expect runs[1][0].distance(Vector { x: 2.0, y: 5.0 }) <= spacing
+  expect runs[2][0].distance(Vector { x: 4.0 }) <= spacing
+  expect runs[0].last() == runs[1].first()
+}
+
+test "a corner counts once if it's sharp, wherever it falls between the points" {
+  corner = Vector { x: 3.0 + F64(each(0..10)) / 100.0 }
+  degrees = each(20.0, 55.0, 80.0, 90.0, 135.0, 179.0, 180.0, -100.0)
+  runs = split([Vector {}, corner, corner + Vector.toward(degrees.to_radians()) * 2.0])
+  expect runs.size == (if degrees.abs() < 60.0 { 1 } else { 2 })
+}
+
+test "two humps meet at one sharp point" { expect split(humps()).size == 2 }
+
+test "a dot has no runs" {
+  expect split([]).is_empty() and split([Vector {}]).is_empty()
+  expect split([Vector {}, Vector {}]).is_empty()
+}

@@ -1,0 +1,34 @@
+// Lines that several files' tests draw.
+import math { tau }
+import random
+import ./stroke { Stroke }
+import ./vector { Vector }
+
+pub fn line(corners: [(F64, F64)]) -> List<Vector> { corners.map(((x, y)) => Vector { x, y }) }
+
+// It runs counterclockwise round the center of the rink.
+pub fn circle(radius: F64, laps: Int = 1) -> List<Vector> {
+  List.filled_by(laps * 90 + 1, i => Vector.toward(tau * F64(i) / 90.0) * radius)
+}
+
+// Two clockwise humps, as in the letter m, with a sharp point between them.
+pub fn humps() -> List<Vector> {
+  List.filled_by(61, i => {
+    (center, step) = if i < 30 { (-3.0, i) } else { (3.0, i - 30) }
+    Vector { x: center } + Vector.toward(tau * F64(30 - step) / 60.0) * 3.0
+  })
+}
+
+// A shaky, wandering line with loops and sharp points, which may run into the boards.
+pub fn scribble(seed: u16) -> Stroke {
+  var rng = random.new(seed), stroke = Stroke()
+  var place = Vector {}, heading = 0.0, curl = 0.0
+  for _ in 0..20 + rng.below(100) {
+    curl = 0.85 * curl + 0.12 * rng.normal()
+    heading += curl + (if rng.chance(0.05) { tau * rng.float() } else { 0.0 })
+    place += Vector.toward(heading) * (0.1 + 0.4 * rng.float())
+    stroke.extend(place + Vector { x: rng.normal(), y: rng.normal() } * 0.015)
+  }
+
+  stroke
+}
