@@ -1,0 +1,117 @@
+// Refits a smooth run of points as a chain of arcs, each of which leaves along the heading that the
+// one before it ended on.
+//
+// Once its heading is given, only one arc joins two points. So the search is for the points to stop
+// at, and it's a search for a cheapest path. A chain pays for each arc, for each change of bend,
+// and for straying from the run.
+import ./arc { Arc }
+import ./vector { Vector, turn_between }
+
+const arc_price = 1.0
+const bend_change_price = 3.0
+const stray_price = 150.0
+const skew_price = 12.0
+
+// An arc isn't stretched any further once it strays this many meters, unless it may still be
+// stepping over a small jog in the line.
+const hopeless_stray = 0.3
+const jog_span = 12
+
+// A shallow arc can only stand in for a straight line over this many points.
+const longest_span = 80
+
+// Chains that reach a point on different headings have different futures, so each point keeps the
+// cheapest chain in each of several lanes. A lane is a range of headings, in radians.
+const lanes = 5
+const lane_width = 0.1
+
+// The last arc of a chain. `parent` is the slot that holds the rest.
+data Link { arc: Arc, cost: F64, parent: Int? }
+
+// `slots` has an entry for each lane of each point.
+type Search { run: [Vector], slots: List<Link?> }
+
+pub fn arcs_along(run: [Vector]) -> List<Arc> {
+  require run.size >= 2
+
+  var search = Search { run, slots: List.filled(run.size * lanes, none) }
+  for heading in opening_headings(run) { search.branch_out(0, run[0], heading, none) }
+
+  for slot in lanes..(run.size - 1) * lanes {
+    link = search.slots[slot] else continue
+    search.branch_out(slot / lanes, link.arc.end(), link.arc.end_heading(), slot)
+  }
+
+  search.cheapest_chain()
+}
+
+// A run's first few points may hook the wrong way, so its heading is judged over several spans,
+// both as a line and as the circle through three points.
+fn opening_headings(run: [Vector]) -> List<F64> {
+  var headings = List<F64>()
+  for span in [2, 6, 12, 24] {
+    end = min(span, run.size - 1)
+    (first, middle, last) = (run[0], run[end / 2], run[end])
+    chord = (last - first).angle()
+    headings.extend([chord, chord + (middle - first).angle() - (last - middle).angle()])
+  }
+
+  headings
+}
+
+// Tries longer and longer arcs from the point `from`.
+fn Search.branch_out(edit self, from: Int, start: Vector, heading: F64, parent: Int?) {
+  last = @run.size - 1
+  for to in from + 1..=min(from + longest_span, last) {
+    // Stopping only at every other point fits as well, for a quarter of the work.
+    if to % 2 == 1 and to != last { continue }
+    candidate = Arc.through(start, heading, @run[to])
+    stray = stray_from(candidate, @run[from..to + 1])
+    @offer(to, candidate, stray, parent)
+    if stray > hopeless_stray and to - from >= jog_span { return }
+  }
+}
+
+fn Search.offer(edit self, to: Int, candidate: Arc, stray: F64, parent: Int?) {
+  skew = turn_between(@tangent(to), candidate.end_heading())
+  var cost = arc_price + skew_price * skew * skew
+  cost += stray_price * stray * stray * max(candidate.length, 1.0)
+  if @link_in(parent) is some(before) {
+    cost += before.cost + (if before.arc.bend == candidate.bend { 0.0 } else { bend_change_price })
+  }
+
+  lane = (skew / lane_width + F64(lanes) / 2.0).to_int_clamped(0, lanes - 1)
+  edit best = @slots[to * lanes + lane]
+  if cost < (best?.cost else F64.infinity()) { best = Link { arc: candidate, cost, parent } }
+}
+
+fn Search.link_in(self, slot: Int?) -> Link? { @slots[try slot] }
+
+fn Search.tangent(self, i: Int) -> F64 {
+  (@run[min(i + 1, @run.size - 1)] - @run[max(i - 1, 0)]).angle()
+}
+
+fn Search.cheapest_chain(self) -> List<Arc> {
+  var chain = List<Arc>()
+  var next = @slots[@slots.size - lanes..].filter_map(link => link).min_by(link => link.cost)
+  while next is some(link) {
+    chain.push(link.arc)
+    next = @link_in(link.parent)
+  }
+
+  chain.reversed()
+}
+
+// The typical distance between an arc and the points that it stands for, from a few probes.
+fn stray_from(candidate: Arc, points: [Vector]) -> F64 {
+  (probes, span) = (5, points.size - 1)
+  center = candidate.center()
+  var total = 0.0
+  for probe in 1..=probes {
+    i = (span * probe).ceil_div(probes + 1)
+    on_arc = center - candidate.inward_at(candidate.length * F64(i) / F64(span)) * candidate.radius
+    total += on_arc.distance(points[i]).powi(2)
+  }
+
+  (total / F64(probes)).sqrt()
+}

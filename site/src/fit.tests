@@ -1,0 +1,48 @@
+import math { tau }
+import ./runs
+import ./shapes { circle, line, scribble }
+
+test "a circle is refitted as a few arcs of its own radius" {
+  arcs = arcs_along(runs.split(circle(3.0))[0])
+  expect arcs.size <= 4
+  expect arcs.all(one => one.bend == :left and one.radius.is_near(3.0, 0.1))
+  expect arcs.sum(one => one.length).is_near(tau * 3.0, 0.15)
+}
+
+test "a wave changes its bend once" {
+  wave =
+    List.filled_by(101, i => Vector { x: F64(i) / 10.0, y: 2.0 * (tau * F64(i) / 100.0).sin() })
+  bends = arcs_along(runs.split(wave)[0]).map(one => one.bend)
+  change = bends.find(:left) else panic("it never bends left")
+  expect change > 0 and bends[change..].all(bend => bend == :left)
+}
+
+test "a straight line is followed to its end" {
+  arcs = arcs_along(runs.split(line([(-14.0, 0.0), (14.0, 0.0)]))[0])
+  expect arcs[arcs.size - 1].end().distance(Vector { x: 14.0 }) < 0.2
+}
+
+fn gap(point: Vector, others: [Vector]) -> F64 {
+  others.map(other => other.distance(point)).min() else F64.infinity()
+}
+
+test "the arcs join without a kink, and stay within a boot's length of the line" (seed: u16) {
+  set_time_limit(120s)
+  for run in runs.split(scribble(seed).points) {
+    arcs = arcs_along(run)
+    expect arcs[0].start == run[0]
+    for i in 1..arcs.size {
+      expect arcs[i].start == arcs[i - 1].end() and arcs[i].heading == arcs[i - 1].end_heading()
+    }
+
+    fitted = arcs.flat_map(one => List.filled_by(31, i => one.point_at(one.length * F64(i) / 30.0)))
+    expect fitted.all(point => gap(point, run) < 0.3)
+    expect run.all(point => gap(point, fitted) < 0.3)
+  }
+}
+
+test "a run that begins with a small hook backward is still followed" {
+  arcs = arcs_along(runs.split(line([(0.3, 0.0), (0.0, 0.0), (4.0, 0.0)]))[0])
+  expect arcs.sum(one => one.length) < 4.5
+  expect arcs[arcs.size - 1].end().distance(Vector { x: 4.0 }) < 0.1
+}
