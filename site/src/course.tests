@@ -1,0 +1,18 @@
+import ./shapes { line, scribble }
+
+test "a zigzag breaks to the right and then to the left" {
+  legs = legs_along(line([(0.0, 0.0), (2.0, 5.0), (4.0, 0.0), (6.0, 5.0)]))
+  expect legs.filter_map(leg => leg.corner) == [:right, :left]
+}
+
+test "the legs join up, and kink only at the line's sharp points" (seed: u16) {
+  points = scribble(seed).points
+  legs = legs_along(points)
+  expect legs.count(leg => leg.corner is not none) == runs.split(points).size - 1
+  expect legs.all(leg => leg.arc.length <= 1.5)
+  for i in 1..legs.size {
+    (before, after) = (legs[i - 1].arc, legs[i].arc)
+    expect before.end().distance(after.start) < 1e-6
+    expect legs[i - 1].corner is not none or before.end_heading().is_near(after.heading, 1e-9)
+  }
+}

@@ -1,0 +1,72 @@
+// Decides how a course is skated: on which foot and edge, facing which way, and with which pushes.
+import ./course { Leg }
+import ./edge { Edge }
+import ./speed { Drag, Ice, least_energy, pushed_energy }
+
+// One leg as it's skated. `arrival` is the energy that she brings to it, before any push.
+pub data Stride { leg: Leg, edge: Edge, has_push: Bool, arrival: Int, drag: Drag }
+
+pub fn Stride.departure(self) -> Int {
+  (if @has_push { pushed_energy } else { @arrival }) - @drag
+}
+
+pub type Routine { pub readonly strides: List<Stride> }
+  // She's always on an edge that bends the way her arc does.
+  claim every stride in @strides { stride.edge.bend() == stride.leg.arc.bend }
+  // She pushes just where gliding on would leave her too slow.
+  claim every stride in @strides {
+    stride.has_push == (stride.arrival - stride.drag < least_energy)
+  }
+  // She never stalls, and never goes faster than a push can send her.
+  claim every stride in @strides { least_energy <= stride.departure() <= pushed_energy }
+  // She starts from rest, facing forward.
+  claim if @strides.first() is some(first) { first.arrival == 0 and first.edge.travel == :forward }
+  claim every i in 1..@strides.size { follows(@strides[i - 1], @strides[i]) }
+
+// Her speed carries over. She switches between forward and backward at each sharp point and nowhere
+// else, and changes feet at each push and nowhere else.
+spec fn follows(before: Stride, after: Stride) -> Bool {
+  after.arrival == before.departure()
+    and (after.edge.travel != before.edge.travel) == (before.leg.corner is not none)
+    and (after.edge.foot != before.edge.foot) == after.has_push
+}
+
+pub fn Routine.new(legs: [Leg], ice: Ice) -> Routine {
+  claim result.strides.size == legs.size
+  claim every i, stride in result.strides {
+    identical(stride.leg, legs[i]) and stride.drag == speed.drag_of(legs[i], ice)
+  }
+
+  var strides = List<Stride>()
+  for leg in legs {
+    drag = speed.drag_of(leg, ice)
+    stride = if strides.last() is some(last) {
+      next_stride(last, leg, drag)
+    } else {
+      opening(leg, drag)
+    }
+
+    strides.push(stride)
+  }
+
+  Routine { strides }
+}
+
+// By custom a figure opens on a forward outside edge, which is the foot on the side of the bend.
+fn opening(leg: Leg, drag: Drag) -> Stride {
+  bend = leg.arc.bend
+  Stride { leg, edge: Edge.round(bend, bend, :forward), has_push: true, arrival: 0, drag }
+}
+
+fn next_stride(before: Stride, leg: Leg, drag: Drag) -> Stride {
+  arrival = before.departure()
+  has_push = arrival < least_energy + drag
+  foot = if has_push { before.edge.foot.other() } else { before.edge.foot }
+  travel = if before.leg.corner is none {
+    before.edge.travel
+  } else {
+    before.edge.travel.reversed()
+  }
+
+  Stride { leg, edge: Edge.round(leg.arc.bend, foot, travel), has_push, arrival, drag }
+}

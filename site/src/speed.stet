@@ -1,0 +1,32 @@
+// How a skater gains and loses speed.
+//
+// Speed is counted as energy, which is its square, in thousandths of m²/s². Friction takes the same
+// energy from each meter at any speed, and whole numbers keep the rule for pushes exact.
+import ./course { Leg }
+
+// She can't hold an edge below 2 m/s, and a push brings her up to 4.5 m/s.
+pub const least_energy = 4_000
+pub const pushed_energy = 20_250
+
+const drag_per_radian = 250.0
+const drag_per_turn = 1_500.0
+
+pub table Ice | label: Str | drag_per_meter: F64 {
+  fresh       | "Fresh"    | 400.0
+  worn        | "Worn"     | 900.0
+  pond        | "Pond"     | 1_800.0
+}
+
+// One push is always enough for one leg.
+pub type Drag = Int where 0 <= it <= pushed_energy - least_energy
+
+// The energy that a leg takes, with the turn at its end.
+pub fn drag_of(leg: Leg, ice: Ice) -> Drag {
+  gliding = ice.drag_per_meter * leg.arc.length + drag_per_radian * leg.arc.sweep()
+  turning = if leg.corner is none { 0.0 } else { drag_per_turn }
+  (gliding + turning).to_int_clamped(0, pushed_energy - least_energy)
+}
+
+pub fn meters_per_second(energy: Int) -> F64 { (F64(energy) / 1000.0).sqrt() }
+
+expect meters_per_second(least_energy) == 2.0 and meters_per_second(pushed_energy) == 4.5
