@@ -1,0 +1,89 @@
+// Reads a routine as a list of moves.
+import ./edge { Edge, Side }
+import ./routine { Stride }
+
+pub table Turn | label: Str {
+  three        | "Three turn"
+  bracket      | "Bracket"
+  rocker       | "Rocker"
+  counter      | "Counter"
+}
+
+// A turn on one foot is named by whether its point is aimed into the circle that she was on, and by
+// whether she leaves it on the same bend.
+table turn_named(points_inward: Bool, keeps_bend: Bool) -> Turn {
+  true  | true  => :three
+  false | true  => :bracket
+  true  | false => :rocker
+  false | false => :counter
+}
+
+pub type Action = push | glide | turn(Turn)
+
+// `stride` is the position of the stride that the move begins in, and `edge` is that stride's.
+pub data Move { action: Action, stride: Size, edge: Edge }
+
+pub fn list_moves(strides: [Stride]) -> List<Move> {
+  // Nothing is listed that doesn't happen.
+  claim every move in result { happens(move, strides) }
+
+  // The moves are in the order that they're skated, and none is there twice.
+  claim every i in 1..result.size { rank(result[i - 1]) < rank(result[i]) }
+
+  // No push or turn is left out.
+  claim result.count(move => move.action == :push) == strides.count(stride => stride.has_push)
+  claim result.count(move => move.action is :turn(_))
+    == strides.count(stride => stride.leg.corner is not none)
+
+  var moves = List<Move>()
+  for i, stride in strides {
+    invariant moves.count(move => move.action is :turn(_))
+      == strides[..i].count(done => done.leg.corner is not none)
+
+    if stride.has_push {
+      moves.push(Move { action: :push, stride: i, edge: stride.edge })
+    }
+
+    if begins_edge(strides, i) {
+      moves.push(Move { action: :glide, stride: i, edge: stride.edge })
+    }
+
+    if stride.leg.corner is some(corner) {
+      bend = stride.leg.arc.bend
+      turn = turn_named(corner != bend, strides.get(i + 1)?.leg.arc.bend == bend)
+      moves.push(Move { action: :turn(turn), stride: i, edge: stride.edge })
+    }
+  }
+
+  moves
+}
+
+pub fn begins_edge(strides: [Stride], i: Size) -> Bool {
+  i == 0 or strides[i].edge != strides[i - 1].edge
+}
+
+spec fn happens(move: Move, strides: [Stride]) -> Bool {
+  stride = strides.get(move.stride) else return false
+  move.edge == stride.edge and match move.action {
+    :push => stride.has_push
+    :glide => move.stride == 0 or strides[move.stride - 1].edge != move.edge
+    :turn(_) => stride.leg.corner is not none
+  }
+}
+
+// Within a stride she pushes, then glides, and then turns.
+spec fn rank(move: Move) -> Int {
+  3 * move.stride + match move.action {
+    :push => 0
+    :glide => 1
+    :turn(_) => 2
+  }
+}
+
+pub fn Move.title(self) -> Text {
+  match @action {
+    :push => "Push from the {@edge.foot.other().name} foot"
+    :glide => @edge.words()
+    :turn(turn) => "{turn.label} to {@edge.travel.reversed().name}"
+  }
+}
