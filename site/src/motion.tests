@@ -1,0 +1,46 @@
+import ./course
+import ./routine { Routine }
+import ./shapes { circle, humps, scribble }
+
+fn track_along(line: [Vector]) -> Track { Track(Routine(course.legs_along(line), :worn)) }
+
+test "round a circle she leans at its center, as steeply as her speed calls for" {
+  pose = pose_at(track_along(circle(6.0)), each(5.0, 12.0, 30.0))
+  expect vector.turn_between(pose.lean.angle(), (pose.position * -1.0).angle()).abs() < 0.03
+  expect pose.lean.length().is_near(pose.speed * pose.speed / (9.81 * 6.0), 0.01)
+}
+
+test "she faces along the first hump, and back along the second" {
+  course_track = track_along(humps())
+  expect pose_at(course_track, 4.7).facing.cos() > 0.99
+  expect pose_at(course_track, 14.1).facing.cos() < -0.99
+}
+
+test "she always leans straight at her arc's center, and reverses once for each sharp point" (
+  seed: u16,
+) {
+  set_time_limit(120s)
+  scribbled = track_along(scribble(seed).points)
+  var before = pose_at(scribbled, 0.0), distance = 0.0, reversals = 0
+  while distance < scribbled.length + 0.1 {
+    pose = pose_at(scribbled, distance)
+    inward = scribbled.locate(distance).0.leg.arc.center() - pose.position
+    expect pose.lean.length() > 0.039
+    expect vector.turn_between(pose.lean.angle(), inward.angle()).abs() < 1e-6
+    expect pose.position.distance(before.position) < 0.101
+    expect pace_at(scribbled, distance) >= 0.5
+    if pose.edge.travel != before.edge.travel { reversals += 1 }
+    before = pose
+    distance += 0.1
+  }
+
+  expect reversals == scribbled.routine.strides.count(stride => stride.leg.corner is not none)
+}
+
+test "her blade swivels through a turn without a jump" (seed: u16) {
+  scribbled = track_along(scribble(seed).points)
+  for pivot in scribbled.pivots {
+    (before, after) = (pose_at(scribbled, pivot.at - 1e-6), pose_at(scribbled, pivot.at))
+    expect vector.turn_between(before.facing, after.facing).abs() < 0.01
+  }
+}
