@@ -39,6 +39,8 @@ test "she always leans straight at her arc's center, and reverses once for each 
 
 test "her blade swivels through a turn without a jump" (seed: u16) {
   scribbled = track_along(scribble(seed).points)
+  corners = scribbled.routine.strides.count(stride => stride.leg.corner is not none)
+  expect scribbled.pivots.size == corners
   for pivot in scribbled.pivots {
     (before, after) = (pose_at(scribbled, pivot.at - 1e-6), pose_at(scribbled, pivot.at))
     expect vector.turn_between(before.facing, after.facing).abs() < 0.01

@@ -21,7 +21,7 @@ pub fn Track.new(take routine: Routine) -> Track {
     track.starts.push(track.length)
     if stride.has_push { track.pushes.push(track.length) }
     track.length += stride.leg.arc.length
-    next = track.routine.strides.get(i) else continue
+    next = track.routine.strides.get(i + 1) else continue
     is_turn = next.edge.travel != stride.edge.travel
     if is_turn {
       track.pivots.push(Pivot { at: track.length, swivel: swivel_between(stride, next) })
