@@ -20,6 +20,9 @@ const jog_span = 12
 // A shallow arc can only stand in for a straight line over this many points.
 const longest_span = 80
 
+// Even a run that ends where it began takes this many meters, so that no move is over as it begins.
+const shortest_arc = 0.1
+
 // Chains that reach a point on different headings have different futures, so each point keeps the
 // cheapest chain in each of several lanes. A lane is a range of headings, in radians.
 const lanes = 5
@@ -65,7 +68,8 @@ fn Search.branch_out(edit self, from: Int, start: Vector, heading: F64, parent: 
   for to in from + 1..=min(from + longest_span, last) {
     // Stopping only at every other point fits as well, for a quarter of the work.
     if to % 2 == 1 and to != last { continue }
-    candidate = Arc.through(start, heading, @run[to])
+    var candidate = Arc.through(start, heading, @run[to])
+    candidate.length = max(candidate.length, shortest_arc)
     stray = stray_from(candidate, @run[from..to + 1])
     @offer(to, candidate, stray, parent)
     if stray > hopeless_stray and to - from >= jog_span { return }

@@ -66,6 +66,8 @@ spec fn points_toward(lean: Vector, position: Vector, center: Vector) -> Bool {
 }
 
 fn lean_toward(position: Vector, center: Vector, slope: Slope, radius: arc.Radius) -> Vector {
+  claim points_toward(result, position, center)
+
   (center - position) * (slope / radius)
 }
 

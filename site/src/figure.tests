@@ -1,0 +1,59 @@
+import ./motion
+import ./shapes { circle, humps, line, scribble }
+import ./vector { Vector }
+import ./rink
+
+fn figure_of(drawn: Stroke, ice: Ice) -> Figure { compose(drawn, ice) else panic("it's too short") }
+
+test "a tap is no figure" {
+  expect compose(Stroke.through(line([(0.0, 0.0), (1.0, 0.0)])), :worn) is none
+}
+
+test "two humps are summed up and described" {
+  figure = figure_of(Stroke.through(humps()), :fresh)
+  expect figure.summary() == "19 m · 2 edges · 1 turn · 1 push"
+  expect figure.marks.map(mark => figure.detail(mark))
+    == ["from rest", "9.4 m, clockwise", "on the right foot", "9.4 m, clockwise"]
+}
+
+test "slower ice takes more pushes round the same circle" {
+  (ice, pushes) = each((Ice.fresh, 1), (Ice.worn, 2), (Ice.pond, 4))
+  expect figure_of(Stroke.through(circle(5.0)), ice).track.pushes.size == pushes
+}
+
+// The marks come one after another, their grooves are the whole course with nothing twice, and the
+// skater is on the listed edge as each one is cut.
+fn expect_faithful(figure: Figure) {
+  grooves = figure.marks.flat_map(mark => mark.cuts.filter(cut => cut.grain == :groove))
+  expect grooves.map(cut => cut.arc) == figure.track.routine.strides.map(stride => stride.leg.arc)
+  for i, mark in figure.marks {
+    expect figure.move_at(mark.start) == i
+    expect motion.pose_at(figure.track, mark.start).edge == mark.move.edge
+    expect not mark.cuts.is_empty()
+    expect mark.cuts.all(cut => cut.length_by(0.0) == 0.0)
+    expect mark.cuts.all(cut => cut.length_by(figure.track.length) == cut.arc.length)
+  }
+
+  for cut in grooves {
+    middle = cut.arc.point_at(cut.arc.length / 2.0)
+    expect rink.keep_inside(middle).distance(middle) < 0.9
+  }
+}
+
+test "the tracing is the listed moves, in order, and stays on the ice" (seed: u16, ice: Ice) {
+  expect_faithful(figure_of(scribble(seed), ice))
+}
+
+test "so is that of a pointer that jumps about, near or far" (jumps: [(i8, i8); 12]) {
+  set_time_limit(120s)
+  scale = each(0.004, 0.02, 0.2)
+  drawn = Stroke.through(jumps.map(((x, y)) => Vector { x: F64(x), y: F64(y) } * scale))
+  figure = compose(drawn, :worn) else return
+  expect_faithful(figure)
+  expect figure.track.length < drawn.length * 1.2 + 1.0
+}
+
+test "a twitch that comes back to where it began still gives each move its own moment" {
+  twitch = [(0.4, 0.0), (0.0, 0.0), (0.4, 0.0), (0.0, 0.2), (0.2, 0.0), (0.0, 0.0)]
+  expect_faithful(figure_of(Stroke.through(line(twitch)), :worn))
+}
