@@ -1,0 +1,68 @@
+import test_tabs { css, wait }
+import ./gestures { drag_along, draw, is_silver, open_rink, pixel_of, summary }
+import ./shapes { circle, humps, line }
+
+with test_tabs
+
+const humps_summary = "19 m · 3 edges · 1 turn · 2 pushes"
+
+test "a stroke is left as a silver tracing, where it was drawn" {
+  tab = open_rink()
+  draw(tab, humps())
+  wait(10s)
+  expect summary(tab) == humps_summary
+  expect is_silver(tab, -3.0, 3.0) and is_silver(tab, 3.0, 3.0)
+  expect not is_silver(tab, 0.0, 3.0) and not is_silver(tab, -3.0, -3.0)
+}
+
+test "a tap gets a hint, and keeps the figure" {
+  tab = open_rink()
+  draw(tab, humps())
+  draw(tab, line([(5.0, 5.0)]))
+  expect tab.is_visible("Hold down and draw a longer line for her to skate.")
+  expect summary(tab) == humps_summary
+}
+
+test "Escape gives up a stroke, and brings the figure back" {
+  tab = open_rink()
+  draw(tab, humps())
+  wait(10s)
+  drag_along(tab, line([(-9.0, -5.0), (9.0, -5.0)]))
+  expect not is_silver(tab, -3.0, 3.0)
+  tab.press("escape")
+  tab.pointer_up()
+  expect summary(tab) == humps_summary and is_silver(tab, -3.0, 3.0)
+}
+
+test "a stroke that leaves the canvas stops short of the boards" {
+  tab = open_rink()
+  draw(tab, line([(0.0, 0.0), (17.0, 0.0)]))
+  expect summary(tab).starts_with("14 m")
+}
+
+test "a second finger neither draws nor ends the first one's stroke" {
+  tab = open_rink()
+  [start, middle, end, palm] = line([(-5.0, 0.0), (0.0, 0.0), (5.0, 0.0), (8.0, -6.0)])
+      .map(place => pixel_of(tab, place))
+    else return
+  tab.finger_down(css("canvas"), start.x, start.y)
+  tab.finger_move(css("canvas"), middle.x, middle.y)
+  tab.finger_down(css("canvas"), palm.x, palm.y, finger: 2)
+  tab.finger_move(css("canvas"), palm.x + 40.0, palm.y, finger: 2)
+  tab.finger_up(finger: 2)
+  tab.finger_move(css("canvas"), end.x, end.y)
+  tab.finger_up()
+  expect summary(tab).starts_with("10 m") and summary(tab).ends_with("0 turns · 1 push")
+}
+
+test "a stroke that goes on and on is ended for the person" {
+  tab = open_rink()
+  drag_along(tab, List.filled_by(20, i => Vector {
+    x: if i % 2 == 0 { -13.0 } else { 13.0 },
+    y: F64(i) / 3.0,
+  }))
+
+  expect tab.is_visible("That's 400 meters, which is all that she can skate in one go.")
+  tab.pointer_up()
+  expect summary(tab).contains(" 15 turns")
+}

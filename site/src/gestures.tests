@@ -1,0 +1,42 @@
+// What the page's tests do to the rink, and read back from it.
+import test_tabs { BrowserTab, css, open_tab, wait }
+import ./vector { Vector }
+
+pub fn open_rink() -> BrowserTab {
+  tab = open_tab("/")
+  tab.set_frame_rate(10)
+  tab
+}
+
+// The canvas's pixel at a place on the ice, worked out apart from the page's camera.
+pub fn pixel_of(tab: BrowserTab, place: Vector) -> Vector {
+  share = tab.bounding_box(css("canvas")).width / 1200.0
+  Vector { x: 600.0 + 37.5 * place.x, y: 380.0 - 33.0 * place.y } * share
+}
+
+// This leaves the button held down.
+pub fn drag_along(tab: BrowserTab, line: [Vector]) {
+  for i, place in line {
+    pixel = pixel_of(tab, place)
+    tab.point_at(css("canvas"), pixel.x, pixel.y)
+    if i == 0 { tab.pointer_down() }
+  }
+}
+
+pub fn draw(tab: BrowserTab, line: [Vector]) {
+  drag_along(tab, line)
+  tab.pointer_up()
+}
+
+// Whether a level stretch of the tracing passes within a few pixels of this place.
+pub fn is_silver(tab: BrowserTab, x: F64, y: F64) -> Bool {
+  pixel = pixel_of(tab, Vector { x, y })
+  for down in -4..=4 {
+    color = tab.color_at(css("canvas"), pixel.x, pixel.y + F64(down))
+    if color.r > 110 and color.b > color.r { return true }
+  }
+
+  false
+}
+
+pub fn summary(tab: BrowserTab) -> Text { tab.texts(css(".summary")).join("") }

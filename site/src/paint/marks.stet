@@ -1,0 +1,42 @@
+// The silver tracing.
+import browser
+import ../tracing { Cut, Grain, Mark }
+import ./brush
+
+table color_of(grain: Grain) -> Str {
+  :groove   => "#e6eef8"
+  :hairline => "rgb(214 230 250 / 0.6)"
+  :scrape   => "rgb(222 236 255 / 0.42)"
+  :snow     => "rgb(255 255 255 / 0.8)"
+}
+
+// Paints what has been cut after `distance` meters. The pen has to be lying on the ice.
+pub fn paint(pen: CanvasRenderingContext2D, marks: [Mark], distance: F64) {
+  trace_grooves(pen, marks, distance)
+  brush.outline(pen, 0.2, "rgb(160 205 255 / 0.08)")
+  for mark in marks {
+    for cut in mark.cuts {
+      if distance <= cut.from { continue }
+      pen.begin_path()
+      trace(pen, cut, distance)
+      brush.outline(pen, cut.width, color_of(cut.grain))
+    }
+  }
+}
+
+// The grooves join end to end, so they make one path.
+fn trace_grooves(pen: CanvasRenderingContext2D, marks: [Mark], distance: F64) {
+  pen.begin_path()
+  for mark in marks {
+    for cut in mark.cuts {
+      if cut.grain == :groove and distance > cut.from { trace(pen, cut, distance) }
+    }
+  }
+}
+
+fn trace(pen: CanvasRenderingContext2D, cut: Cut, distance: F64) {
+  center = cut.arc.center()
+  from = (cut.arc.start - center).angle()
+  to = from + cut.arc.bend.sign * cut.length_by(distance) / cut.arc.radius
+  pen.arc(center.x, center.y, cut.arc.radius, from, to, counterclockwise: cut.arc.bend == :right)
+}

@@ -1,0 +1,38 @@
+// Paints the whole picture, from the back to the front.
+import browser
+import ../camera { Camera }
+import ../figure { Figure }
+import ../speed { Ice }
+import ../stroke { Stroke }
+import ./brush
+import ./marks
+import ./scenery
+
+table scuffs_on(ice: Ice) -> Int {
+  :fresh => 0
+  :worn  => 140
+  :pond  => 480
+}
+
+// This wipes the canvas, and sets the pen up to draw in the picture's units.
+pub fn paint_rink(pen: CanvasRenderingContext2D, eye: Camera, ice: Ice) {
+  sharpness = F64(pen.canvas.width) / camera.width
+  pen.reset_transform()
+  pen.scale(sharpness, sharpness)
+  pen.line_cap = :round
+  pen.line_join = :round
+  scenery.paint(pen, eye, scuffs_on(ice))
+}
+
+pub fn paint_draft(pen: CanvasRenderingContext2D, eye: Camera, draft: Stroke) {
+  brush.lay_on_ice(pen, eye)
+  brush.line(pen, draft.points, 0.07, "#f3c98b")
+  if draft.points.last() is some(tip) { brush.glow(pen, tip, 0.7, "255 214 160", 0.6) }
+  pen.restore()
+}
+
+pub fn paint_figure(pen: CanvasRenderingContext2D, eye: Camera, shown: Figure, distance: F64) {
+  brush.lay_on_ice(pen, eye)
+  marks.paint(pen, shown.marks, distance)
+  pen.restore()
+}

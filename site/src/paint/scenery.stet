@@ -1,0 +1,77 @@
+// The empty rink at night.
+import browser
+import math { tau }
+import random
+import ../camera { Camera }
+import ../rink { corner_radius, half_length, half_width }
+import ../vector { Vector }
+import ./brush
+
+const board_height = 0.8
+const lamp_places = [-10.0, -5.0, 0.0, 5.0, 10.0]
+
+pub fn paint(pen: CanvasRenderingContext2D, eye: Camera, scuffs: Int) {
+  pen.fill_style = "#070d18"
+  pen.fill_rect(0, 0, camera.width, camera.height + 1.0)
+  paint_boards(pen, eye)
+
+  brush.lay_on_ice(pen, eye)
+  paint_ice(pen)
+  pen.clip()
+  paint_scuffs(pen, scuffs)
+  for x in lamp_places {
+    brush.glow(pen, Vector { x, y: half_width }, 2.6, "255 214 160", 0.13)
+  }
+
+  pen.restore()
+
+  paint_rail(pen, eye)
+}
+
+fn trace_boards(pen: CanvasRenderingContext2D) {
+  pen.begin_path()
+  pen.round_rect(-half_length, -half_width, half_length * 2.0, half_width * 2.0, corner_radius)
+}
+
+// The ice covers most of this, and leaves the face of the far boards.
+fn paint_boards(pen: CanvasRenderingContext2D, eye: Camera) {
+  brush.lay_on_ice(pen, eye, above: board_height)
+  trace_boards(pen)
+  pen.fill_style = "#22344d"
+  pen.fill()
+  pen.restore()
+}
+
+fn paint_ice(pen: CanvasRenderingContext2D) {
+  sheen = pen.create_radial_gradient(-3, 3, 0, 0, 0, half_length * 1.15)
+  sheen.add_color_stop(0, "#22496e")
+  sheen.add_color_stop(0.55, "#173554")
+  sheen.add_color_stop(1, "#0e2039")
+  trace_boards(pen)
+  pen.fill_style = sheen
+  pen.fill()
+  brush.outline(pen, 0.06, "#39536f")
+}
+
+// The faint curves that other skaters have left.
+fn paint_scuffs(pen: CanvasRenderingContext2D, count: Int) {
+  var rng = random.new(1908)
+  for _ in 0..count {
+    (x, y, angle) = (rng.normal() * 8.0, rng.normal() * 5.0, rng.float() * tau)
+    pen.begin_path()
+    pen.arc(x, y, 1.5 + rng.float() * 7.0, angle, angle + 0.15 + rng.float() * 0.6)
+    brush.outline(pen, 0.018, "rgb(190 220 255 / {0.025 + rng.float() * 0.06})")
+  }
+}
+
+fn paint_rail(pen: CanvasRenderingContext2D, eye: Camera) {
+  brush.lay_on_ice(pen, eye, above: board_height)
+  trace_boards(pen)
+  brush.outline(pen, 0.1, "#5d7693")
+  pen.restore()
+  for x in lamp_places {
+    lamp = eye.project(Vector { x, y: half_width }, above: board_height)
+    brush.glow(pen, lamp, eye.scale() * 0.8, "255 205 140", 0.45)
+    brush.disc(pen, lamp, eye.scale() * 0.09, "#ffeccb")
+  }
+}
