@@ -17,7 +17,7 @@ fn attach(element: HTMLCanvasElement) {
 }
 
 task repaint {
-  restart on @canvas, @pixels_across, drawing.draft, show.drawn, show.ice
+  restart on @canvas, @pixels_across, drawing.draft, show.drawn, show.ice, show.distance
 
   element = @canvas else return
   pen = element.get_context("2d") else return
@@ -30,7 +30,7 @@ task repaint {
   if drawing.draft is some(draft) {
     scene.paint_draft(pen, Camera {}, draft)
   } else if show.current is some(shown) {
-    scene.paint_figure(pen, Camera {}, shown, shown.track.length)
+    scene.paint_figure(pen, Camera {}, shown, show.distance)
   }
 }
 

@@ -1,12 +1,15 @@
 // Paints the whole picture, from the back to the front.
 import browser
+import ../body
 import ../camera { Camera }
 import ../figure { Figure }
+import ../motion
 import ../speed { Ice }
 import ../stroke { Stroke }
 import ./brush
 import ./marks
 import ./scenery
+import ./skater
 
 table scuffs_on(ice: Ice) -> Int {
   :fresh => 0
@@ -32,7 +35,10 @@ pub fn paint_draft(pen: CanvasRenderingContext2D, eye: Camera, draft: Stroke) {
 }
 
 pub fn paint_figure(pen: CanvasRenderingContext2D, eye: Camera, shown: Figure, distance: F64) {
+  pose = motion.pose_at(shown.track, distance)
   brush.lay_on_ice(pen, eye)
+  brush.glow(pen, pose.position, 3.6, "170 210 255", 0.22)
   marks.paint(pen, shown.marks, distance)
   pen.restore()
+  skater.paint(pen, eye, body.body_in(pose))
 }
