@@ -40,6 +40,10 @@ hgroup { flex: 1 1 20rem }
 hgroup p { color: var(--mist) }
 h1 { font: italic 400 2.25rem / 1.1 var(--font-heading); letter-spacing: 0 }
 
+.name-form { position: relative; display: flex; flex-direction: row; gap: 0.5rem; width: 17rem }
+.name-form input { flex: 1; min-width: 0 }
+.name-form small { position: absolute; top: 100%; z-index: 1; padding-top: 0.25rem; color: var(--rose) }
+
 .arena {
   grid-area: arena;
   display: flex;

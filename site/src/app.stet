@@ -1,5 +1,6 @@
 import widgets/toasts
 import ./drawing
+import ./name_form { NameForm }
 import ./show
 import ./stage { Stage }
 
@@ -12,6 +13,7 @@ view Page() {
           "Draw your signature on the ice in one stroke. Loops become edges, and sharp points become turns."
         </p>
       </hgroup>
+      <NameForm/>
     </header>
     <section class="arena">
       <Stage/>

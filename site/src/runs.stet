@@ -8,6 +8,11 @@ pub const spacing = 0.1
 const reach = 4
 const sharp_angle = 1.15
 
+// A small loop swings as far as a corner does, but a corner does most of that at its very tip. A
+// hairpin is too tight to glide round, however round it is.
+const tip_share = 0.78
+const hairpin_angle = 1.9
+
 const smoothing_passes = 4
 
 pub fn split(line: [Vector]) -> List<List<Vector>> {
@@ -40,7 +45,7 @@ fn resampled(line: [Vector]) -> List<Vector> {
 
 // A corner makes several points in a row look sharp, so only the sharpest of them counts.
 fn sharp_points(points: [Vector]) -> List<Int> {
-  swings = List.filled_by(points.size, i => swing_at(points, i))
+  swings = List.filled_by(points.size, i => pointedness(points, i))
   var found = List<Int>()
   for i, swing in swings {
     if swing < sharp_angle or i - (found.last() else 0) <= reach { continue }
@@ -50,9 +55,16 @@ fn sharp_points(points: [Vector]) -> List<Int> {
   found
 }
 
-fn swing_at(points: [Vector], i: Int) -> F64 {
+// How far the line swings at this point, or zero if it's only part of a round bend.
+fn pointedness(points: [Vector], i: Int) -> F64 {
   if i < reach or i + reach >= points.size { return 0.0 }
-  (before, after) = (points[i] - points[i - reach], points[i + reach] - points[i])
+  swing = swing_at(points, i, reach)
+  is_round = swing < hairpin_angle and swing_at(points, i, reach / 2) < tip_share * swing
+  if is_round { 0.0 } else { swing }
+}
+
+fn swing_at(points: [Vector], i: Int, span: Int) -> F64 {
+  (before, after) = (points[i] - points[i - span], points[i + span] - points[i])
   turn_between(before.angle(), after.angle()).abs()
 }
 

@@ -23,3 +23,8 @@ test "a dot has no runs" {
   expect split([]).is_empty() and split([Vector {}]).is_empty()
   expect split([Vector {}, Vector {}]).is_empty()
 }
+
+test "a tight bend isn't sharp if it's round" {
+  bend = circle(0.28)[..46]
+  expect split([Vector { x: 0.28, y: -3.0 }] + bend + [Vector { x: -0.28, y: -3.0 }]).size == 1
+}

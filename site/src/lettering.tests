@@ -1,0 +1,21 @@
+import ./figure
+
+fn turns_in(name: Str) -> Int? { figure.compose(write(name), :worn)?.track.pivots.size }
+
+test "every letter can be skated" {
+  for letter in "abcdefghijklmnopqrstuvwxyz".chars { expect turns_in("{letter}") is not none }
+}
+
+test "loops take no turns, and each point of a letter takes one" {
+  expect turns_in("elle") == 0 and turns_in("Lili") == 2 and turns_in("mum") == 6
+}
+
+test "the widest name fits the rink" {
+  expect write("mmmmmmmmmm").points.all(point => point.x.abs() <= 13.0)
+}
+
+test "a name that can't be written is refused" {
+  expect write("  ") fails Refusal.empty
+  expect write("Bartholomew") fails Refusal.too_long
+  expect write("R2") fails Refusal.unknown('2')
+}
