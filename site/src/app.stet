@@ -1,5 +1,6 @@
 import widgets/toasts
 import ./drawing
+import ./move_list { MoveList }
 import ./name_form { NameForm }
 import ./show
 import ./stage { Stage }
@@ -18,7 +19,7 @@ view Page() {
     <section class="arena">
       <Stage/>
     </section>
-    <p class="summary">{show.current?.summary() else ""}</p>
+    <MoveList/>
     <toasts.ToastList/>
   </main>
 }

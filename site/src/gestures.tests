@@ -1,5 +1,5 @@
 // What the page's tests do to the rink, and read back from it.
-import test_tabs { BrowserTab, css, open_tab, wait }
+import test_tabs { BrowserTab, TestColor, css, open_tab }
 import ./vector { Vector }
 
 pub fn open_rink() -> BrowserTab {
@@ -30,13 +30,19 @@ pub fn draw(tab: BrowserTab, line: [Vector]) {
 
 // Whether a level stretch of the tracing passes within a few pixels of this place.
 pub fn is_silver(tab: BrowserTab, x: F64, y: F64) -> Bool {
-  pixel = pixel_of(tab, Vector { x, y })
-  for down in -4..=4 {
-    color = tab.color_at(css("canvas"), pixel.x, pixel.y + F64(down))
-    if color.r > 110 and color.b > color.r { return true }
-  }
-
-  false
+  colors_near(tab, x, y).any(color => color.r > 110 and color.b > color.r)
 }
+
+// The colors in a short column of pixels through this place.
+pub fn colors_near(tab: BrowserTab, x: F64, y: F64) -> List<TestColor> {
+  pixel = pixel_of(tab, Vector { x, y })
+  List.filled_by(9, row => tab.color_at(css("canvas"), pixel.x, pixel.y + F64(row) - 4.0))
+}
+
+pub fn is_gold(tab: BrowserTab, x: F64, y: F64) -> Bool {
+  colors_near(tab, x, y).any(color => color.r > 200 and color.b < 150)
+}
+
+pub fn current_title(tab: BrowserTab) -> Text { tab.texts(css("[aria-current] .title")).join("") }
 
 pub fn summary(tab: BrowserTab) -> Text { tab.texts(css(".summary")).join("") }

@@ -9,7 +9,21 @@ pub var ice = Ice.worn
 pub var distance = 0.0
 pub var is_playing = false
 
+// The move in the list that the pointer is on.
+pub var pointed_move: Int? = none
+
 pub live current = compose(@drawn, @ice)
+pub live current_move = @current?.move_at(@distance) else 0
+
+// The move that's picked out on the ice: the one that's pointed at, or the one that she's paused
+// in.
+pub live lit_move = if @pointed_move is none and not @is_playing and not @is_over {
+  some(@current_move)
+} else {
+  @pointed_move
+}
+
+pub live is_over = @distance >= (@current?.track.length else 0.0)
 
 pub fn perform(take line: Stroke) {
   @drawn = line
@@ -20,6 +34,14 @@ fn replay() {
   @distance = 0.0
   @is_playing = @current is not none
 }
+
+pub fn go_to_move(position: Int) {
+  mark = @current?.marks.get(position) else return
+  @distance = mark.start
+  @is_playing = false
+}
+
+pub fn point_at_move(position: Int?) { @pointed_move = position }
 
 task play {
   run while @is_playing

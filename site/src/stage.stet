@@ -17,7 +17,13 @@ fn attach(element: HTMLCanvasElement) {
 }
 
 task repaint {
-  restart on @canvas, @pixels_across, drawing.draft, show.drawn, show.ice, show.distance
+  restart on @canvas,
+    @pixels_across,
+    drawing.draft,
+    show.drawn,
+    show.ice,
+    show.distance,
+    show.lit_move
 
   element = @canvas else return
   pen = element.get_context("2d") else return
@@ -30,7 +36,7 @@ task repaint {
   if drawing.draft is some(draft) {
     scene.paint_draft(pen, Camera {}, draft)
   } else if show.current is some(shown) {
-    scene.paint_figure(pen, Camera {}, shown, show.distance)
+    scene.paint_figure(pen, Camera {}, shown, show.distance, lit_move: show.lit_move)
   }
 }
 

@@ -40,3 +40,12 @@ fn trace(pen: CanvasRenderingContext2D, cut: Cut, distance: F64) {
   to = from + cut.arc.bend.sign * cut.length_by(distance) / cut.arc.radius
   pen.arc(center.x, center.y, cut.arc.radius, from, to, counterclockwise: cut.arc.bend == :right)
 }
+
+// Picks out the whole of one mark, whether or not it has been cut yet.
+pub fn paint_lit(pen: CanvasRenderingContext2D, mark: Mark) {
+  for cut in mark.cuts {
+    pen.begin_path()
+    trace(pen, cut, cut.to)
+    brush.outline(pen, cut.width + 0.04, "#ffc55c")
+  }
+}

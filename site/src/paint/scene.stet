@@ -8,6 +8,7 @@ import ../speed { Ice }
 import ../stroke { Stroke }
 import ./brush
 import ./marks
+import ./numbers
 import ./scenery
 import ./skater
 
@@ -34,11 +35,25 @@ pub fn paint_draft(pen: CanvasRenderingContext2D, eye: Camera, draft: Stroke) {
   pen.restore()
 }
 
-pub fn paint_figure(pen: CanvasRenderingContext2D, eye: Camera, shown: Figure, distance: F64) {
+pub fn paint_figure(
+  pen: CanvasRenderingContext2D,
+  eye: Camera,
+  shown: Figure,
+  distance: F64,
+  lit_move: Int? = none,
+) {
   pose = motion.pose_at(shown.track, distance)
   brush.lay_on_ice(pen, eye)
+  scenery.trace_boards(pen)
+  pen.clip()
   brush.glow(pen, pose.position, 3.6, "170 210 255", 0.22)
   marks.paint(pen, shown.marks, distance)
+  if shown.marks.get(lit_move else -1) is some(lit) { marks.paint_lit(pen, lit) }
   pen.restore()
+
+  for i, mark in shown.marks {
+    if lit_move == i { numbers.paint(pen, eye, mark, i + 1) }
+  }
+
   skater.paint(pen, eye, body.body_in(pose))
 }

@@ -28,7 +28,7 @@ pub fn paint(pen: CanvasRenderingContext2D, eye: Camera, scuffs: Int) {
   paint_rail(pen, eye)
 }
 
-fn trace_boards(pen: CanvasRenderingContext2D) {
+pub fn trace_boards(pen: CanvasRenderingContext2D) {
   pen.begin_path()
   pen.round_rect(-half_length, -half_width, half_length * 2.0, half_width * 2.0, corner_radius)
 }

@@ -1,0 +1,56 @@
+import test_tabs { css, wait }
+import ./gestures { current_title, draw, is_gold, is_silver, open_rink }
+import ./shapes { humps }
+
+with test_tabs
+
+// On worn ice the first hump and its turn take 10,800 of the 16,250 that a push gives her to spend,
+// and the second would take 9,300. So she pushes again partway round it.
+const titles: List<Text> = [
+  "Push from the left foot", "Right forward outside", "Three turn to backward",
+  "Right backward inside", "Push from the right foot", "Left backward outside",
+]
+
+test "the moves are listed and numbered" {
+  tab = open_rink()
+  draw(tab, humps())
+  expect tab.texts(css("li .title")) == titles
+  expect tab.texts(css("li .place")) == ["1", "2", "3", "4", "5", "6"]
+  expect tab.texts(css("li abbr")) == ["RFO", "RBI", "LBO"]
+}
+
+test "she performs each listed move in turn" {
+  tab = open_rink()
+  draw(tab, humps())
+  var seen = List<Text>()
+  for _ in 0..90 {
+    title = current_title(tab)
+    if seen.last() != title { seen.push(title) }
+    wait(100ms)
+  }
+
+  expect seen == titles
+}
+
+test "pointing at a move lights its mark, and clicking it takes her there" {
+  tab = open_rink()
+  draw(tab, humps())
+  wait(10s)
+  expect not is_gold(tab, -3.0, 3.0)
+  tab.hover(css(".title", text: "Right forward outside"))
+  expect is_gold(tab, -3.0, 3.0) and is_silver(tab, 3.0, 3.0)
+  tab.click(css(".title", text: "Three turn to backward"))
+  wait(3s)
+  expect current_title(tab) == "Three turn to backward"
+  expect is_silver(tab, -3.0, 3.0) and not is_silver(tab, 3.0, 3.0)
+}
+
+test "a long list scrolls to keep up with her" {
+  tab = open_rink()
+  tab.type("A name to skate", "mum")
+  tab.press("enter")
+  wait(20s)
+  (list, row) = (tab.bounding_box(css("ol")), tab.bounding_box(css("[aria-current]")))
+  expect tab.bounding_box(css("li:first-child")).y < list.y
+  expect list.y <= row.y and row.y + row.height <= list.y + list.height
+}

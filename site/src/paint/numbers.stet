@@ -1,0 +1,21 @@
+// The numbers that tie the tracing to the list of moves.
+import browser
+import ../camera { Camera }
+import ../moves { Action }
+import ../tracing { Mark }
+import ./brush
+
+pub table color_of(action: Action) -> Literal {
+  :push    => "#f3c98b"
+  :glide   => "#b9d9ff"
+  :turn(_) => "#ff9db0"
+}
+
+pub fn paint(pen: CanvasRenderingContext2D, eye: Camera, mark: Mark, number: Int) {
+  spot = eye.project(mark.label)
+  brush.disc(pen, spot, 10.5, "rgb(7 13 24 / 0.72)")
+  pen.font = "600 12px system-ui, sans-serif"
+  pen.text_align = :center
+  pen.fill_style = color_of(mark.move.action)
+  pen.fill_text("{number}", spot.x, spot.y + 4.2)
+}
