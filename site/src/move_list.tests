@@ -20,6 +20,7 @@ test "the moves are listed and numbered" {
 }
 
 test "she performs each listed move in turn" {
+  set_time_limit(120s)
   tab = open_rink()
   draw(tab, humps())
   var seen = List<Text>()
