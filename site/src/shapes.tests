@@ -11,12 +11,17 @@ pub fn circle(radius: F64, laps: Int = 1) -> List<Vector> {
   List.filled_by(laps * 90 + 1, i => Vector.toward(tau * F64(i) / 90.0) * radius)
 }
 
-// Two clockwise humps, as in the letter m, with a sharp point between them.
-pub fn humps() -> List<Vector> {
+// Two clockwise humps, as in the letter m or a 3 on its side, with a sharp point between them.
+pub fn humps(radius: F64 = 3.0) -> List<Vector> {
   List.filled_by(61, i => {
-    (center, step) = if i < 30 { (-3.0, i) } else { (3.0, i - 30) }
-    Vector { x: center } + Vector.toward(tau * F64(30 - step) / 60.0) * 3.0
+    (center, step) = if i < 30 { (-radius, i) } else { (radius, i - 30) }
+    Vector { x: center } + Vector.toward(tau * F64(30 - step) / 60.0) * radius
   })
+}
+
+// Its 39 points are less than a meter apart.
+pub fn tight_zigzag() -> List<Vector> {
+  List.filled_by(41, i => Vector { x: -6.0 + 0.3 * F64(i), y: 0.75 * F64(i % 2) })
 }
 
 // A shaky, wandering line with loops and sharp points, which may run into the boards.

@@ -1,0 +1,66 @@
+// How a drawn point becomes a turn in the list.
+import ./figure { Figure, compose }
+import ./lettering
+import ./motion
+import ./shapes { humps, tight_zigzag }
+import ./speed { Ice }
+import ./stroke { Stroke }
+import ./vector { Vector }
+
+fn skated(line: [Vector], ice: Ice = :worn) -> Figure {
+  compose(Stroke.through(line), ice) else panic("it's too short")
+}
+
+fn written(name: Str) -> Figure { skated(lettering.write(name).points) }
+
+fn titles(shown: Figure) -> List<Text> { shown.marks.map(mark => mark.move.title()) }
+
+fn turns(shown: Figure) -> List<Text> {
+  shown.marks.filter(mark => mark.move.action is :turn(_)).map(mark => mark.move.title())
+}
+
+fn expect_exit_edges(shown: Figure) {
+  for i, mark in shown.marks {
+    if mark.move.action is not :turn(_) { continue }
+    exit = shown.marks[i + 1].move
+    expect exit.action == :glide and exit.edge.foot == mark.move.edge.foot
+    expect exit.edge.travel != mark.move.edge.travel
+  }
+}
+
+test "each of Emma's six turns is followed by an edge on its own foot" {
+  emma = written("Emma")
+  expect turns(emma).size == 6
+  expect_exit_edges(emma)
+}
+
+test "a 3 that leaves her slow at its point is still skated out of on the same foot" {
+  three = skated(humps(radius: 4.75))
+  expect turns(three) == ["Three turn to backward"]
+  expect_exit_edges(three)
+  turn = titles(three).find("Three turn to backward") else panic("there's no turn")
+  (entry, exit) = (three.marks[turn - 1], three.marks[turn + 1])
+  expect entry.move.action == :glide and entry.move.edge.foot == exit.move.edge.foot
+  expect entry.move.edge.rim != exit.move.edge.rim
+  expect exit.cuts.filter(cut => cut.grain == :groove).sum(cut => cut.arc.length) >= 0.5
+}
+
+test "a small 3 takes no second push" {
+  expect titles(skated(humps(radius: 2.0))) == [
+    "Push from the left foot",
+    "Right forward outside",
+    "Three turn to backward",
+    "Right backward inside",
+  ]
+}
+
+test "she keeps her foot and her speed through each turn of a tight zigzag" {
+  zigzag = skated(tight_zigzag(), ice: each(Ice.fresh, Ice.worn, Ice.pond))
+  expect turns(zigzag).size == 39
+  expect_exit_edges(zigzag)
+  var distance = zigzag.track.starts[1]
+  while distance <= zigzag.track.length {
+    expect motion.pose_at(zigzag.track, distance).speed >= 2.0
+    distance += 0.05
+  }
+}
