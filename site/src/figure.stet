@@ -1,6 +1,6 @@
 // All that's worked out from one stroke.
 import ./course
-import ./moves
+import ./moves { Move }
 import ./routine { Routine }
 import ./speed { Ice }
 import ./stroke { Stroke }
@@ -22,10 +22,25 @@ pub fn compose(drawn: Stroke, ice: Ice) -> Figure? {
     figure.marks.size == listed.size and every i, mark in figure.marks { mark.move == listed[i] }
   }
 
+  // The row after a turn is the edge that she leaves it on.
+  claim if result is some(figure) {
+    every i in 1..figure.marks.size {
+      (before, after) = (figure.marks[i - 1].move, figure.marks[i].move)
+      before.action is not :turn(_) or is_exit_of(before, after)
+    }
+  }
+
   if drawn.length < shortest { return none }
   laid_out = Track(Routine(course.legs_along(drawn.points), ice))
   marks = tracing.marks_of(laid_out, moves.list_moves(laid_out.routine.strides))
   Figure { track: laid_out, marks }
+}
+
+spec fn is_exit_of(turn: Move, next: Move) -> Bool {
+  next.action == :glide
+    and next.stride == turn.stride + 1
+    and next.edge.foot == turn.edge.foot
+    and next.edge.travel != turn.edge.travel
 }
 
 // The position of the move that she's making after `distance` meters.

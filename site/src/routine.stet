@@ -22,6 +22,10 @@ pub type Routine { pub readonly strides: List<Stride> }
   // She starts from rest, facing forward.
   claim if @strides.first() is some(first) { first.arrival == 0 and first.edge.travel == :forward }
   claim every i in 1..@strides.size { follows(@strides[i - 1], @strides[i]) }
+  // She leaves every turn on the foot that she entered it on.
+  claim every i in 1..@strides.size {
+    @strides[i - 1].leg.corner is none or @strides[i].edge.foot == @strides[i - 1].edge.foot
+  }
 
 // Her speed carries over. She switches between forward and backward at each sharp point and nowhere
 // else, and changes feet at each push and nowhere else.

@@ -2,7 +2,7 @@
 import ./figure { Figure, compose }
 import ./lettering
 import ./motion
-import ./shapes { humps, tight_zigzag }
+import ./shapes { humps, scribble, tight_zigzag }
 import ./speed { Ice }
 import ./stroke { Stroke }
 import ./vector { Vector }
@@ -63,4 +63,30 @@ test "she keeps her foot and her speed through each turn of a tight zigzag" {
     expect motion.pose_at(zigzag.track, distance).speed >= 2.0
     distance += 0.05
   }
+}
+
+// She stays on her foot for half a meter past each point, or halfway to the next point or the end.
+fn expect_held_exits(shown: Figure) {
+  expect_exit_edges(shown)
+  track = shown.track
+  for i, pivot in track.pivots {
+    room = (track.pivots.get(i + 1)?.at else track.length) - pivot.at
+    foot = motion.pose_at(track, pivot.at - 1e-9).edge.foot
+    for step in 0..=20 {
+      distance = pivot.at + (min(0.5, room / 2.0) - 1e-9) * F64(step) / 20.0
+      expect motion.pose_at(track, distance).edge.foot == foot
+    }
+  }
+}
+
+test "she holds her foot out of every turn of a scribble" (seed: u16, ice: Ice) {
+  set_time_limit(120s)
+  expect_held_exits(skated(scribble(seed).points, ice: ice))
+}
+
+test "and out of those of a pointer that jumps about" (jumps: [(i8, i8); 12], ice: Ice) {
+  set_time_limit(120s)
+  scale = each(0.004, 0.02)
+  drawn = Stroke.through(jumps.map(((x, y)) => Vector { x: F64(x), y: F64(y) } * scale))
+  expect_held_exits(compose(drawn, ice) else return)
 }
