@@ -14,15 +14,17 @@ It's written in Stet, whose pages are experimental. It has been tried only in Ch
 |-|-|-|
 | She leans toward the center of her arc. | Her edge bends the way her arc does. Along neither axis of the rink does her lean point away from the center. | That the lean is never zero and aims straight at the center, and that her body follows it. |
 | Each sharp turn switches between forward and backward once. | She switches at each sharp point that was found, and nowhere else. | Finding the sharp points, and fitting the arcs. |
+| She leaves each turn on the foot that she entered it on. | She's on the same foot on both sides of the point, and the row after a turn is the edge that she leaves it on. | How far past the point she stays on that foot, and that the list never ends with a turn. |
 | The list matches the tracing in number and order. | Each move has one mark, in the same order. Each listed move happens, in that order, and no push or turn is left out. | That no edge is left out, where the marks lie, the turns' names, and what the page shows. |
-| She pushes only where speed requires it. | She pushes just where gliding the next stretch would leave her below 2 m/s, and ends no stretch slower than that. | How much speed a stretch takes. |
+| She pushes only where speed requires it. | She pushes just where gliding on to the next place where she may push, or to the end, would leave her below 2 m/s, and she ends no stretch slower than that. | Where those places are, and how much speed a stretch takes. From one to the next, she's never charged more than a push gives her. |
 
 The proofs are about calls that return. That none panics is only tested.
 
 ## Choices
 
 - A point is sharp if the line swings by about 65° or more at its tip, or makes a hairpin. One within half a meter of an end, or of the last sharp point, is smoothed over.
-- She changes feet at each push, and makes every turn on one foot.
+- She changes feet at each push, and makes every turn on one foot. She stays on that foot for at least half a meter past the point, or at least halfway to the next sharp point or the end, if that's less than a meter on.
+- She may push as soon as she's that far out of a turn, and elsewhere at least every 1.5 meters. Once she has pushed off, she never drops below 2 m/s. So if she hasn't the speed to get through a turn and out of it, she pushes before it. She makes no push that could wait for the next place where she may push.
 - The performance lingers over turns, and she's drawn larger than life.
 - A stroke is 1.5 to 400 meters long. A typed name has up to ten letters, from A to Z.
 

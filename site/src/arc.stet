@@ -35,3 +35,8 @@ pub fn Arc.inward_at(self, along: F64) -> Vector {
 pub fn Arc.center(self) -> Vector { @start + @inward_at(0.0) * @radius }
 pub fn Arc.point_at(self, along: F64) -> Vector { @center() - @inward_at(along) * @radius }
 pub fn Arc.end(self) -> Vector { @point_at(@length) }
+
+// The `length` meters of this arc that begin `along` meters into it.
+pub fn Arc.part(self, along: F64, length: F64) -> Arc {
+  Arc { ..self, start: @point_at(along), heading: @heading_at(along), length }
+}

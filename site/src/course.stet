@@ -8,8 +8,18 @@ import ./vector { Vector, turn_between }
 // She can push only at the start of a leg, so no leg is longer than this many meters.
 const longest_leg = 1.5
 
+// She stays on her foot for this many meters past a sharp point.
+const exit_length = 0.5
+
+// Cutting a leg leaves no piece shorter than this, so that no move is over as it begins.
+const shortest_leg = fit.shortest_arc / 2.0
+
 // If the leg ends at a sharp point, `corner` is the side that the path breaks away to.
-pub data Leg { arc: Arc, corner: Side? = none }
+// `ends_in_exit` is true if she's still coming out of a turn at its end.
+pub data Leg { arc: Arc, corner: Side? = none, ends_in_exit: Bool = false }
+
+// A push changes her foot, so she can't make one until a turn is over.
+pub fn Leg.allows_push_after(self) -> Bool { @corner is none and not @ends_in_exit }
 
 pub fn legs_along(line: [Vector]) -> List<Leg> {
   var legs = List<Leg>()
@@ -18,13 +28,33 @@ pub fn legs_along(line: [Vector]) -> List<Leg> {
     var run = drawn
     if legs.last() is some(last) { run[0] = last.arc.end() }
     arcs = fit.arcs_along(run).flat_map(in_pieces)
-    if not legs.is_empty() {
+    if legs.is_empty() {
+      legs = arcs.map(piece => Leg { arc: piece })
+    } else {
       edit last = legs[legs.size - 1]
       swing = turn_between(last.arc.end_heading(), arcs[0].heading)
       last.corner = if swing >= 0.0 { :left } else { :right }
+      legs.append(out_of_turn(arcs))
+    }
+  }
+
+  legs
+}
+
+// The legs of a run that begins at a sharp point. One of them is cut where the turn's exit ends, so
+// that she may push there. That's no further than halfway, so every run has a place to push.
+fn out_of_turn(pieces: [Arc]) -> List<Leg> {
+  var legs = List<Leg>(), to_go = min(exit_length, pieces.sum(piece => piece.length) / 2.0)
+  for piece in pieces {
+    cut = max(to_go, shortest_leg)
+    if to_go > 0.0 and piece.length - cut >= shortest_leg {
+      legs.push(Leg { arc: piece.part(0.0, cut) })
+      legs.push(Leg { arc: piece.part(cut, piece.length - cut) })
+    } else {
+      legs.push(Leg { arc: piece, ends_in_exit: piece.length < to_go })
     }
 
-    legs.append(arcs.map(piece => Leg { arc: piece }))
+    to_go -= piece.length
   }
 
   legs
@@ -33,8 +63,5 @@ pub fn legs_along(line: [Vector]) -> List<Leg> {
 fn in_pieces(whole: Arc) -> List<Arc> {
   count = (whole.length / longest_leg).ceil().to_int_clamped(1)
   length = whole.length / F64(count)
-  List.filled_by(count, i => {
-    along = length * F64(i)
-    Arc { ..whole, start: whole.point_at(along), heading: whole.heading_at(along), length }
-  })
+  List.filled_by(count, i => whole.part(length * F64(i), length))
 }

@@ -21,7 +21,7 @@ const jog_span = 12
 const longest_span = 80
 
 // Even a run that ends where it began takes this many meters, so that no move is over as it begins.
-const shortest_arc = 0.1
+pub const shortest_arc = 0.1
 
 // Chains that reach a point on different headings have different futures, so each point keeps the
 // cheapest chain in each of several lanes. A lane is a range of headings, in radians.

@@ -35,10 +35,18 @@ pub fn list_moves(strides: [Stride]) -> List<Move> {
   claim result.count(move => move.action is :turn(_))
     == strides.count(stride => stride.leg.corner is not none)
 
+  // Whatever follows a turn is the next stride's edge, unless she pushes there or keeps her edge.
+  claim every i in 1..result.size { comes_next(result[i - 1], result[i], strides) }
+
   var moves = List<Move>()
   for i, stride in strides {
+    invariant moves.count(move => move.action == :push) == strides[..i].count(done => done.has_push)
     invariant moves.count(move => move.action is :turn(_))
       == strides[..i].count(done => done.leg.corner is not none)
+    invariant every j in 1..moves.size { comes_next(moves[j - 1], moves[j], strides) }
+    invariant if moves.last() is some(last) and last.action is :turn(_) {
+      last.stride + 1 == i or (last.stride + 1 < i and strides[last.stride + 1].edge == last.edge)
+    }
 
     if stride.has_push {
       moves.push(Move { action: :push, stride: i, edge: stride.edge })
@@ -69,6 +77,14 @@ spec fn happens(move: Move, strides: [Stride]) -> Bool {
     :glide => move.stride == 0 or strides[move.stride - 1].edge != move.edge
     :turn(_) => stride.leg.corner is not none
   }
+}
+
+spec fn comes_next(move: Move, next: Move, strides: [Stride]) -> Bool {
+  exit = strides.get(move.stride + 1) else return true
+  move.action is not :turn(_)
+    or exit.has_push
+    or exit.edge == move.edge
+    or (next.action == :glide and next.stride == move.stride + 1)
 }
 
 // Within a stride she pushes, then glides, and then turns.

@@ -4,7 +4,8 @@ import ./edge { Edge }
 import ./speed { Drag, Ice, least_energy, pushed_energy }
 
 // One leg as it's skated. `arrival` is the energy that she brings to it, before any push.
-pub data Stride { leg: Leg, edge: Edge, has_push: Bool, arrival: Int, drag: Drag }
+// `reserve` is what she'll spend after it, before the next place where she may push.
+pub data Stride { leg: Leg, edge: Edge, has_push: Bool, arrival: Int, drag: Drag, reserve: Drag }
 
 pub fn Stride.departure(self) -> Int {
   (if @has_push { pushed_energy } else { @arrival }) - @drag
@@ -13,10 +14,11 @@ pub fn Stride.departure(self) -> Int {
 pub type Routine { pub readonly strides: List<Stride> }
   // She's always on an edge that bends the way her arc does.
   claim every stride in @strides { stride.edge.bend() == stride.leg.arc.bend }
-  // She pushes just where gliding on would leave her too slow.
+  // She pushes just where gliding on to the next place for a push would leave her too slow.
   claim every stride in @strides {
-    stride.has_push == (stride.arrival - stride.drag < least_energy)
+    stride.has_push == (stride.arrival - stride.drag - stride.reserve < least_energy)
   }
+  claim if @strides.last() is some(last) { last.reserve == 0 }
   // She never stalls, and never goes faster than a push can send her.
   claim every stride in @strides { least_energy <= stride.departure() <= pushed_energy }
   // She starts from rest, facing forward.
@@ -28,26 +30,37 @@ pub type Routine { pub readonly strides: List<Stride> }
   }
 
 // Her speed carries over. She switches between forward and backward at each sharp point and nowhere
-// else, and changes feet at each push and nowhere else.
+// else, and changes feet at each push and nowhere else. Where she may not push she doesn't, and
+// only there does she need a reserve.
 spec fn follows(before: Stride, after: Stride) -> Bool {
   after.arrival == before.departure()
     and (after.edge.travel != before.edge.travel) == (before.leg.corner is not none)
     and (after.edge.foot != before.edge.foot) == after.has_push
+    and if before.leg.allows_push_after() {
+      before.reserve == 0
+    } else {
+      not after.has_push and before.reserve == after.drag + after.reserve
+    }
 }
 
 pub fn Routine.new(legs: [Leg], ice: Ice) -> Routine {
   claim result.strides.size == legs.size
   claim every i, stride in result.strides {
-    identical(stride.leg, legs[i]) and stride.drag == speed.drag_of(legs[i], ice)
+    identical(stride.leg, legs[i]) and stride.drag == speed.drag_of(legs[i], ice, stride.reserve)
   }
 
+  reserves = reserves_of(legs, ice)
   var strides = List<Stride>()
-  for leg in legs {
-    drag = speed.drag_of(leg, ice)
+  for i, leg in legs {
+    invariant every j in 1..strides.size { follows(strides[j - 1], strides[j]) }
+    invariant if strides.last() is some(last) { last.reserve == reserves[i - 1] }
+
+    reserve = reserves[i]
+    drag = speed.drag_of(leg, ice, reserve)
     stride = if strides.last() is some(last) {
-      next_stride(last, leg, drag)
+      next_stride(last, leg, drag, reserve)
     } else {
-      opening(leg, drag)
+      opening(leg, drag, reserve)
     }
 
     strides.push(stride)
@@ -56,15 +69,38 @@ pub fn Routine.new(legs: [Leg], ice: Ice) -> Routine {
   Routine { strides }
 }
 
-// By custom a figure opens on a forward outside edge, which is the foot on the side of the bend.
-fn opening(leg: Leg, drag: Drag) -> Stride {
-  bend = leg.arc.bend
-  Stride { leg, edge: Edge.round(bend, bend, :forward), has_push: true, arrival: 0, drag }
+fn reserves_of(legs: [Leg], ice: Ice) -> List<Drag> {
+  claim result.size == legs.size
+  claim if result.last() is some(last) { last == 0 }
+  claim every i in 1..legs.size { result[i - 1] == reserve_before(legs, i, ice, result[i]) }
+
+  var reserves: List<Drag> = List.filled(legs.size, 0)
+  for i in reverse 1..legs.size {
+    invariant if reserves.last() is some(last) { last == 0 }
+    invariant every j in i..legs.size {
+      reserves[j - 1] == reserve_before(legs, j, ice, reserves[j])
+    }
+
+    reserves[i - 1] = reserve_before(legs, i, ice, reserves[i])
+  }
+
+  reserves
 }
 
-fn next_stride(before: Stride, leg: Leg, drag: Drag) -> Stride {
+// If she may not push at the start of leg `i`, she has to bring enough for it and its `reserve`.
+fn reserve_before(legs: [Leg], i: Int, ice: Ice, reserve: Drag) -> Drag {
+  if legs[i - 1].allows_push_after() { 0 } else { speed.drag_of(legs[i], ice, reserve) + reserve }
+}
+
+// By custom a figure opens on a forward outside edge, which is the foot on the side of the bend.
+fn opening(leg: Leg, drag: Drag, reserve: Drag) -> Stride {
+  bend = leg.arc.bend
+  Stride { leg, edge: Edge.round(bend, bend, :forward), has_push: true, arrival: 0, drag, reserve }
+}
+
+fn next_stride(before: Stride, leg: Leg, drag: Drag, reserve: Drag) -> Stride {
   arrival = before.departure()
-  has_push = arrival < least_energy + drag
+  has_push = arrival < least_energy + drag + reserve
   foot = if has_push { before.edge.foot.other() } else { before.edge.foot }
   travel = if before.leg.corner is none {
     before.edge.travel
@@ -72,5 +108,5 @@ fn next_stride(before: Stride, leg: Leg, drag: Drag) -> Stride {
     before.edge.travel.reversed()
   }
 
-  Stride { leg, edge: Edge.round(leg.arc.bend, foot, travel), has_push, arrival, drag }
+  Stride { leg, edge: Edge.round(leg.arc.bend, foot, travel), has_push, arrival, drag, reserve }
 }

@@ -23,6 +23,15 @@ test "a push puts her on the other foot's other edge" {
   expect strides[7].edge.code() == "LFO" and strides[8].edge.code() == "RFI"
 }
 
+// On a pond seven legs and a turn leave her 1,800 to spare, and six leave her 3,650.
+test "she pushes before a turn if she couldn't skate out of it, and otherwise after its exit" {
+  (before_point, exit_legs, expected) = each((6, 1, [0, 7]), (7, 1, [0, 6]), (6, 2, [0, 5]))
+  var legs = meter_legs(10)
+  legs[before_point - 1].corner = :right
+  legs[before_point].ends_in_exit = exit_legs > 1
+  expect pushes(Routine(legs, :pond)) == expected
+}
+
 test "she takes one hump forward, and the next backward on the same foot" {
   strides = Routine(course.legs_along(humps()), :fresh).strides
   turn = strides.find_where(stride => stride.leg.corner is not none) else panic("there's no turn")

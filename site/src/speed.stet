@@ -17,14 +17,15 @@ pub table Ice | label: Str | drag_per_meter: F64 {
   pond        | "Pond"     | 1_800.0
 }
 
-// One push is always enough for one leg.
+// One push is always enough to reach the next place where she may push.
 pub type Drag = Int where 0 <= it <= pushed_energy - least_energy
 
-// The energy that a leg takes, with the turn at its end.
-pub fn drag_of(leg: Leg, ice: Ice) -> Drag {
+// The energy that a leg takes, with the turn at its end. `reserve` is what the legs after it take
+// before she may push again.
+pub fn drag_of(leg: Leg, ice: Ice, reserve: Drag) -> Drag {
   gliding = ice.drag_per_meter * leg.arc.length + drag_per_radian * leg.arc.sweep()
   turning = if leg.corner is none { 0.0 } else { drag_per_turn }
-  (gliding + turning).to_int_clamped(0, pushed_energy - least_energy)
+  (gliding + turning).to_int_clamped(0, pushed_energy - least_energy - reserve)
 }
 
 pub fn meters_per_second(energy: Int) -> F64 { (F64(energy) / 1000.0).sqrt() }

@@ -3,7 +3,6 @@ import math { pi }
 import random
 import ./arc { Arc }
 import ./moves { Move }
-import ./routine { Stride }
 import ./track { Track }
 import ./vector { Vector }
 
@@ -20,6 +19,9 @@ pub data Mark { move: Move, start: F64, label: Vector, cuts: List<Cut> }
 
 const flat_radius = 9.0
 const label_gap = 0.55
+
+// At most this many meters on either side of a point belong to its turn.
+const turn_reach = 0.35
 
 pub fn marks_of(track: Track, listed: [Move]) -> List<Mark> {
   claim result.size == listed.size
@@ -45,7 +47,7 @@ fn push_mark(track: Track, move: Move) -> Mark {
     length: 0.6,
   }
 
-  start = opening_of(track, move.stride)
+  start = track.starts[move.stride]
   scrape = Cut {
     arc: slash,
     grain: :scrape,
@@ -93,29 +95,21 @@ fn blade_cuts(curve: Arc, from: F64) -> List<Cut> {
 fn turn_mark(track: Track, move: Move) -> Mark {
   stride = track.routine.strides[move.stride]
   curve = stride.leg.arc
-  (point, skid) = (track.starts[move.stride] + curve.length, turn_share(stride))
-  along = curve.length - skid
-  skidded = Arc {
-    ..curve,
-    start: curve.point_at(along),
-    heading: curve.heading_at(along),
-    length: skid,
-  }
-
+  (point, skid) = (track.starts[move.stride] + curve.length, min(turn_reach, curve.length / 4.0))
+  skidded = curve.part(curve.length - skid, skid)
   scrape = Cut { arc: skidded, grain: :scrape, width: 0.13, from: point - skid, to: point }
   label = curve.end() + Vector.toward(curve.end_heading()) * label_gap * 1.3
   cuts = [scrape] + snow(curve.end(), curve.end_heading(), point, 16)
   Mark { move, start: scrape.from, label, cuts }
 }
 
-// The meters at either end of a stride that belong to a turn there.
-fn turn_share(stride: Stride) -> F64 { min(0.35, stride.leg.arc.length / 4.0) }
-
-// Where a stride's first move begins, which is once any turn before it is over.
+// Where a stride's edge begins, which is once any turn before it is over. The stride out of a turn
+// is short and has no push, so the turn may take most of it.
 fn opening_of(track: Track, i: Size) -> F64 {
   strides = track.routine.strides
   follows_turn = i > 0 and strides[i - 1].leg.corner is not none
-  track.starts[i] + (if follows_turn { turn_share(strides[i]) } else { 0.0 })
+  turning = if follows_turn { min(turn_reach, 0.7 * strides[i].leg.arc.length) } else { 0.0 }
+  track.starts[i] + turning
 }
 
 // The flecks are seeded by their moment, so that a stroke always leaves the same tracing.

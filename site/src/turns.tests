@@ -5,6 +5,7 @@ import ./motion
 import ./shapes { humps, scribble, tight_zigzag }
 import ./speed { Ice }
 import ./stroke { Stroke }
+import ./track { Track }
 import ./vector { Vector }
 
 fn skated(line: [Vector], ice: Ice = :worn) -> Figure {
@@ -55,9 +56,15 @@ test "a small 3 takes no second push" {
 }
 
 test "she keeps her foot and her speed through each turn of a tight zigzag" {
-  zigzag = skated(tight_zigzag(), ice: each(Ice.fresh, Ice.worn, Ice.pond))
+  ice = each(Ice.fresh, Ice.worn, Ice.pond)
+  zigzag = skated(tight_zigzag(), ice: ice)
   expect turns(zigzag).size == 39
   expect_exit_edges(zigzag)
+
+  // She pays in full for every leg, so it's her pushes that keep her going.
+  expect zigzag.track.routine.strides.all(
+    stride => stride.drag == speed.drag_of(stride.leg, ice, 0)
+  )
   var distance = zigzag.track.starts[1]
   while distance <= zigzag.track.length {
     expect motion.pose_at(zigzag.track, distance).speed >= 2.0
@@ -66,27 +73,56 @@ test "she keeps her foot and her speed through each turn of a tight zigzag" {
 }
 
 // She stays on her foot for half a meter past each point, or halfway to the next point or the end.
+fn exits(track: Track) -> List<(F64, F64)> {
+  List.filled_by(track.pivots.size, i => {
+    (point, next) = (track.pivots[i].at, track.pivots.get(i + 1)?.at else track.length)
+    (point, point + min(0.5, (next - point) / 2.0))
+  })
+}
+
 fn expect_held_exits(shown: Figure) {
   expect_exit_edges(shown)
   track = shown.track
-  for i, pivot in track.pivots {
-    room = (track.pivots.get(i + 1)?.at else track.length) - pivot.at
-    foot = motion.pose_at(track, pivot.at - 1e-9).edge.foot
+  for (from, to) in exits(track) {
+    foot = motion.pose_at(track, from - 1e-9).edge.foot
     for step in 0..=20 {
-      distance = pivot.at + (min(0.5, room / 2.0) - 1e-9) * F64(step) / 20.0
+      distance = from + (to - from - 1e-9) * F64(step) / 20.0
       expect motion.pose_at(track, distance).edge.foot == foot
     }
   }
 }
 
-test "she holds her foot out of every turn of a scribble" (seed: u16, ice: Ice) {
-  set_time_limit(120s)
-  expect_held_exits(skated(scribble(seed).points, ice: ice))
+// She may push at the start of any stride that isn't in an exit, and one starts as each exit ends.
+fn expect_no_early_push(track: Track) {
+  (strides, held) = (track.routine.strides, exits(track))
+  expect held.all(((_, to)) => track.starts.any(start => to - 1e-9 <= start <= to + 0.1))
+  for i, stride in strides {
+    if not stride.has_push { continue }
+    var energy = stride.arrival - stride.drag
+    for j in i + 1..strides.size {
+      if not held.any(((from, to)) => from <= track.starts[j] < to - 1e-9) { break }
+      energy -= strides[j].drag
+    }
+
+    expect speed.meters_per_second(max(energy, 0)) < 2.0
+  }
 }
 
-test "and out of those of a pointer that jumps about" (jumps: [(i8, i8); 12], ice: Ice) {
+test "she holds her foot out of every turn of a scribble, and makes no push that could wait" (
+  seed: u16,
+  ice: Ice,
+) {
+  set_time_limit(120s)
+  scribbled = skated(scribble(seed).points, ice: ice)
+  expect_held_exits(scribbled)
+  expect_no_early_push(scribbled.track)
+}
+
+test "so she does for a pointer that jumps about" (jumps: [(i8, i8); 12], ice: Ice) {
   set_time_limit(120s)
   scale = each(0.004, 0.02)
   drawn = Stroke.through(jumps.map(((x, y)) => Vector { x: F64(x), y: F64(y) } * scale))
-  expect_held_exits(compose(drawn, ice) else return)
+  jumpy = compose(drawn, ice) else return
+  expect_held_exits(jumpy)
+  expect_no_early_push(jumpy.track)
 }
