@@ -1,4 +1,6 @@
 // How a drawn point becomes a turn in the list.
+import ./arc { Arc }
+import ./camera { Camera }
 import ./figure { Figure, compose }
 import ./lettering
 import ./motion
@@ -125,4 +127,59 @@ test "so she does for a pointer that jumps about" (jumps: [(i8, i8); 12], ice: I
   jumpy = compose(drawn, ice) else return
   expect_held_exits(jumpy)
   expect_no_early_push(jumpy.track)
+}
+
+fn is_one_three_turn(line: [Vector]) -> Bool { turns(skated(line)) == ["Three turn to backward"] }
+
+fn mirrored(line: [Vector]) -> List<Vector> { line.map(point => Vector { ..point, x: -point.x }) }
+
+// Where a pointer lands that can only report whole pixels, on a rink that's `width` of them wide.
+fn to_pixels(line: [Vector], width: F64) -> List<Vector> {
+  scale = width / camera.width
+  line.map(point => {
+    spot = Camera {}.project(point) * scale
+    Camera {}.place_under(Vector { x: spot.x.round(), y: spot.y.round() } / scale)
+  })
+}
+
+test "the points of an m are three turns" {
+  pair: List<Text> = ["Three turn to backward", "Three turn to forward"]
+  expect turns(written("Emma"))[..4] == pair + pair
+  expect turns(written("Michelle"))[..2] == pair
+}
+
+test "a 3 of any size is a three turn, and so is its mirror image" {
+  three = humps(radius: F64(each(4..=24)) / 4.0)
+  expect is_one_three_turn(three) and is_one_three_turn(mirrored(three))
+}
+
+test "so is a 3 whose halves cross at its tip" {
+  three = humps()
+  expect is_one_three_turn(three[..31] + three[30..].map(point => point - Vector { x: 0.05 }))
+}
+
+test "so is a 3 that's drawn to the whole pixel on a phone" {
+  set_time_limit(120s)
+  (radius, nudge) = (F64(each(5..=24)) / 4.0, Vector { x: 0.037, y: -0.211 } * F64(each(0..6)))
+  expect is_one_three_turn(to_pixels(humps(radius: radius).map(point => point + nudge), 358.0))
+}
+
+// An arc from `start` to `end` that bends clockwise.
+fn clockwise(start: Vector, end: Vector, radius: F64) -> List<Vector> {
+  heading = (end - start).angle() + (start.distance(end) / (2.0 * radius)).asin()
+  points_on(Arc.through(start, heading, end))
+}
+
+fn points_on(curve: Arc) -> List<Vector> {
+  List.filled_by(31, i => curve.point_at(curve.length * F64(i) / 30.0))
+}
+
+test "a pointed arch is a bracket" {
+  (left, top, right) = (Vector { x: -1.0 }, Vector { y: 3.0 }, Vector { x: 1.0 })
+  expect titles(skated(clockwise(left, top, 5.0) + clockwise(top, right, 5.0))) == [
+    "Push from the left foot",
+    "Right forward outside",
+    "Bracket to backward",
+    "Right backward inside",
+  ]
 }
