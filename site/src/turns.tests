@@ -1,6 +1,9 @@
 // How a drawn point becomes a turn in the list.
+import math { tau }
+import random
 import ./arc { Arc }
 import ./camera { Camera }
+import ./edge { Side }
 import ./figure { Figure, compose }
 import ./lettering
 import ./motion
@@ -182,4 +185,54 @@ test "a pointed arch is a bracket" {
     "Bracket to backward",
     "Right backward inside",
   ]
+}
+
+fn rotated(line: [Vector], angle: F64) -> List<Vector> {
+  line.map(point => Vector.toward(point.angle() + angle) * point.length())
+}
+
+// Three meters of arc from the center of the rink, whose first half meter lies along `direction`.
+fn side(direction: F64, bend: Side, radius: F64) -> List<Vector> {
+  heading = direction - bend.sign * 0.25 / radius
+  points_on(Arc { start: Vector {}, heading, bend, radius: arc.Radius(radius), length: 3.0 })
+}
+
+test "a point is named by its bends, and by how the half meter on each side of it lies" (
+  seed: u16,
+) {
+  set_time_limit(120s)
+  (faces_inward, keeps_bend, is_plain, name) = each(
+    (true, true, true, "Three turn"),
+    (false, true, true, "Bracket"),
+    (true, false, true, "Rocker"),
+    (false, false, true, "Counter"),
+    (true, true, false, "Three turn"),
+    (false, true, false, "Three turn"),
+    (true, false, false, "Rocker"),
+    (false, false, false, "Rocker"),
+  )
+
+  var rng = random.new(seed)
+  degrees_apart = if is_plain { 24.0 + 70.0 * rng.float() } else { 16.0 * rng.float() }
+  (back, bend) = (tau * rng.float(), if rng.chance(0.5) { Side.left } else { Side.right })
+
+  // A point faces into her circle if the line leaves it on the outer side of the way that it came.
+  onward = back + degrees_apart.to_radians() * (if faces_inward { bend } else { bend.other() }).sign
+  entry = side(back, bend.other(), 1.5 + 4.0 * rng.float()).reversed()
+  exit = side(onward, if keeps_bend { bend } else { bend.other() }, 1.5 + 4.0 * rng.float())
+  expect turns(skated(entry + exit)) == ["{name} to backward"]
+}
+
+test "a 3 is a three turn between its own two edges, wherever and however it's drawn" (seed: u16) {
+  set_time_limit(120s)
+  var rng = random.new(seed)
+  upright = humps(radius: 1.0 + 3.0 * rng.float())
+  angle = if rng.chance(0.5) { 0.0 } else { tau * rng.float() }
+  nudge = Vector { x: rng.float(), y: rng.float() } * 0.2
+  line = rotated(if rng.chance(0.5) { mirrored(upright) } else { upright }, angle)
+  three = skated(to_pixels(line.map(point => point + nudge), 320.0 + F64(rng.below(600))))
+  expect turns(three) == ["Three turn to backward"]
+  turn = titles(three).find("Three turn to backward") else panic("there's no turn")
+  (entry, exit) = (three.marks[turn - 1].move.edge, three.marks[turn + 1].move.edge)
+  expect entry.foot == exit.foot and entry.rim != exit.rim
 }
