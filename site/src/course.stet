@@ -1,4 +1,5 @@
 // The path that the skater will follow, in short legs.
+import math { pi }
 import ./arc { Arc }
 import ./edge { Side }
 import ./fit
@@ -14,6 +15,9 @@ const exit_length = 0.5
 // Cutting a leg leaves no piece shorter than this, so that no move is over as it begins.
 const shortest_leg = fit.shortest_arc / 2.0
 
+// If a point's two sides lie within this angle of each other, they don't show which way it faces.
+const narrowest_point = 20.0.to_radians()
+
 // If the leg ends at a sharp point, `corner` is the side that the path breaks away to.
 // `ends_in_exit` is true if she's still coming out of a turn at its end.
 pub data Leg { arc: Arc, corner: Side? = none, ends_in_exit: Bool = false }
@@ -22,23 +26,35 @@ pub data Leg { arc: Arc, corner: Side? = none, ends_in_exit: Bool = false }
 pub fn Leg.allows_push_after(self) -> Bool { @corner is none and not @ends_in_exit }
 
 pub fn legs_along(line: [Vector]) -> List<Leg> {
+  drawn_runs = runs.split(line)
   var legs = List<Leg>()
-  for drawn in take runs.split(line) {
+  for i, drawn in drawn_runs {
     // A shallow arc ends a little beside its target, so each run starts where the last one ended.
-    var run = drawn
+    var run = copy drawn
     if legs.last() is some(last) { run[0] = last.arc.end() }
-    arcs = fit.arcs_along(run).flat_map(in_pieces)
-    if legs.is_empty() {
+    (starts_sharp, ends_sharp) = (i > 0, i + 1 < drawn_runs.size)
+    arcs =
+      fit.arcs_along(run, starts_sharp: starts_sharp, ends_sharp: ends_sharp).flat_map(in_pieces)
+    if i == 0 {
       legs = arcs.map(piece => Leg { arc: piece })
     } else {
       edit last = legs[legs.size - 1]
-      swing = turn_between(last.arc.end_heading(), arcs[0].heading)
-      last.corner = if swing >= 0.0 { :left } else { :right }
+      last.corner = corner_between(drawn_runs[i - 1], drawn, last.arc.bend)
       legs.append(out_of_turn(arcs))
     }
   }
 
   legs
+}
+
+// The side that the line breaks away to where two runs meet. She arrives on `bend`, and a point
+// that's too narrow to tell is taken to face into that curve, as a 3's does.
+fn corner_between(before: [Vector], after: [Vector], bend: Side) -> Side {
+  from = before[max(before.size - 1 - runs.side_span, 0)]
+  (point, to) = (after[0], after[min(runs.side_span, after.size - 1)])
+  swing = turn_between((point - from).angle(), (to - point).angle())
+  if pi - swing.abs() <= narrowest_point { return bend.other() }
+  if swing >= 0.0 { :left } else { :right }
 }
 
 // The legs of a run that begins at a sharp point. One of them is cut where the turn's exit ends, so

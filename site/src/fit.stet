@@ -5,12 +5,19 @@
 // at, and it's a search for a cheapest path. A chain pays for each arc, for each change of bend,
 // and for straying from the run.
 import ./arc { Arc }
+import ./runs { side_span, spacing }
 import ./vector { Vector, turn_between }
 
 const arc_price = 1.0
 const bend_change_price = 3.0
 const stray_price = 150.0
 const skew_price = 12.0
+
+// A turn is named by the bends on its two sides, so no wiggle at its tip should change them.
+const tip_bend_change_price = 1_000.0
+
+// A run's last step is a hook if it's this many radians off the half meter that leads to it.
+const hook_angle = 0.5
 
 // An arc isn't stretched any further once it strays this many meters, unless it may still be
 // stepping over a small jog in the line.
@@ -32,12 +39,16 @@ const lane_width = 0.1
 data Link { arc: Arc, cost: F64, parent: Int? }
 
 // `slots` has an entry for each lane of each point.
-type Search { run: [Vector], slots: List<Link?> }
+type Search { run: [Vector], starts_sharp: Bool, ends_sharp: Bool, slots: List<Link?> }
 
-pub fn arcs_along(run: [Vector]) -> List<Arc> {
+pub fn arcs_along(
+  run: [Vector],
+  starts_sharp: Bool = false,
+  ends_sharp: Bool = false,
+) -> List<Arc> {
   require run.size >= 2
 
-  var search = Search { run, slots: List.filled(run.size * lanes, none) }
+  var search = Search { run, starts_sharp, ends_sharp, slots: List.filled(run.size * lanes, none) }
   for heading in opening_headings(run) { search.branch_out(0, run[0], heading, none) }
 
   for slot in lanes..(run.size - 1) * lanes {
@@ -71,17 +82,18 @@ fn Search.branch_out(edit self, from: Int, start: Vector, heading: F64, parent: 
     var candidate = Arc.through(start, heading, @run[to])
     candidate.length = max(candidate.length, shortest_arc)
     stray = stray_from(candidate, @run[from..to + 1])
-    @offer(to, candidate, stray, parent)
+    @offer(from, to, candidate, stray, parent)
     if stray > hopeless_stray and to - from >= jog_span { return }
   }
 }
 
-fn Search.offer(edit self, to: Int, candidate: Arc, stray: F64, parent: Int?) {
+fn Search.offer(edit self, from: Int, to: Int, candidate: Arc, stray: F64, parent: Int?) {
   skew = turn_between(@tangent(to), candidate.end_heading())
   var cost = arc_price + skew_price * skew * skew
   cost += stray_price * stray * stray * max(candidate.length, 1.0)
   if @link_in(parent) is some(before) {
-    cost += before.cost + (if before.arc.bend == candidate.bend { 0.0 } else { bend_change_price })
+    change = if @is_near_tip(from) { tip_bend_change_price } else { bend_change_price }
+    cost += before.cost + (if before.arc.bend == candidate.bend { 0.0 } else { change })
   }
 
   lane = (skew / lane_width + F64(lanes) / 2.0).to_int_clamped(0, lanes - 1)
@@ -91,8 +103,22 @@ fn Search.offer(edit self, to: Int, candidate: Arc, stray: F64, parent: Int?) {
 
 fn Search.link_in(self, slot: Int?) -> Link? { @slots[try slot] }
 
+fn Search.is_near_tip(self, i: Int) -> Bool {
+  (@starts_sharp and @is_beside(i, 0)) or (@ends_sharp and @is_beside(i, @run.size - 1))
+}
+
+// A hook takes steps without getting anywhere, so the half meter is measured straight across.
+fn Search.is_beside(self, i: Int, tip: Int) -> Bool {
+  (i - tip).abs() < 2 * side_span and @run[i].distance(@run[tip]) < F64(side_span) * spacing
+}
+
+// Where a line doubles back on itself, its sharp point may be found a step past the tip. The run
+// then ends in a hook, which the last arc shouldn't curl round to follow.
 fn Search.tangent(self, i: Int) -> F64 {
-  (@run[min(i + 1, @run.size - 1)] - @run[max(i - 1, 0)]).angle()
+  heading = (@run[min(i + 1, @run.size - 1)] - @run[max(i - 1, 0)]).angle()
+  if not @ends_sharp or i < @run.size - 1 { return heading }
+  approach = (@run[i] - @run[max(i - side_span, 0)]).angle()
+  if turn_between(approach, heading).abs() > hook_angle { approach } else { heading }
 }
 
 fn Search.cheapest_chain(self) -> List<Arc> {

@@ -28,8 +28,9 @@ fn gap(point: Vector, others: [Vector]) -> F64 {
 
 test "the arcs join without a kink, and stay within a boot's length of the line" (seed: u16) {
   set_time_limit(120s)
-  for run in runs.split(scribble(seed).points) {
-    arcs = arcs_along(run)
+  scribbled = runs.split(scribble(seed).points)
+  for at, run in scribbled {
+    arcs = arcs_along(run, starts_sharp: at > 0, ends_sharp: at + 1 < scribbled.size)
     expect arcs[0].start == run[0]
     for i in 1..arcs.size {
       expect arcs[i].start == arcs[i - 1].end() and arcs[i].heading == arcs[i - 1].end_heading()

@@ -4,6 +4,9 @@ import ./vector { Vector, turn_between }
 // The meters between a run's points.
 pub const spacing = 0.1
 
+// A sharp point's shape is judged by this many steps, or half a meter, on each side of it.
+pub const side_span = 5
+
 // A point is sharp if the line swings by `sharp_angle` radians within `reach` points of it.
 const reach = 4
 const sharp_angle = 1.15

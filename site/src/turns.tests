@@ -223,8 +223,7 @@ test "a point is named by its bends, and by how the half meter on each side of i
   expect turns(skated(entry + exit)) == ["{name} to backward"]
 }
 
-test "a 3 is a three turn between its own two edges, wherever and however it's drawn" (seed: u16) {
-  set_time_limit(120s)
+fn expect_three_turn(seed: u16) {
   var rng = random.new(seed)
   upright = humps(radius: 1.0 + 3.0 * rng.float())
   angle = if rng.chance(0.5) { 0.0 } else { tau * rng.float() }
@@ -235,4 +234,13 @@ test "a 3 is a three turn between its own two edges, wherever and however it's d
   turn = titles(three).find("Three turn to backward") else panic("there's no turn")
   (entry, exit) = (three.marks[turn - 1].move.edge, three.marks[turn + 1].move.edge)
   expect entry.foot == exit.foot and entry.rim != exit.rim
+}
+
+test "a 3 is a three turn between its own two edges, wherever and however it's drawn" (seed: u16) {
+  set_time_limit(120s)
+  expect_three_turn(seed)
+}
+
+test "even if its sharp point is found a step or two off its tip" {
+  expect_three_turn(each(6582, 28570, 42227, 62072))
 }
