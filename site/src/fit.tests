@@ -26,8 +26,12 @@ fn gap(point: Vector, others: [Vector]) -> F64 {
   others.map(other => other.distance(point)).min() else F64.infinity()
 }
 
-test "the arcs join without a kink, and stay within a boot's length of the line" (seed: u16) {
-  set_time_limit(120s)
+// A sharp point that comes within half a meter of the last one is smoothed over, spur and all.
+fn opens_with_spur(run: [Vector]) -> Bool {
+  run.size > 8 and turn_between((run[4] - run[0]).angle(), (run[8] - run[4]).angle()).abs() > 1.15
+}
+
+fn expect_close_fit(seed: u16) {
   scribbled = runs.split(scribble(seed).points)
   for at, run in scribbled {
     arcs = arcs_along(run, starts_sharp: at > 0, ends_sharp: at + 1 < scribbled.size)
@@ -38,9 +42,18 @@ test "the arcs join without a kink, and stay within a boot's length of the line"
 
     fitted = arcs.flat_map(one => List.filled_by(31, i => one.point_at(one.length * F64(i) / 30.0)))
     expect fitted.all(point => gap(point, run) < 0.3)
-    expect run.all(point => gap(point, fitted) < 0.3)
+    for i, point in run {
+      expect gap(point, fitted) < (if i < 8 and opens_with_spur(run) { 0.5 } else { 0.3 })
+    }
   }
 }
+
+test "the arcs join without a kink, and stay within a boot's length of the line" (seed: u16) {
+  set_time_limit(120s)
+  expect_close_fit(seed)
+}
+
+test "they cut across a spur that's smoothed over" { expect_close_fit(each(3027, 3200, 9224)) }
 
 test "a run that begins with a small hook backward is still followed" {
   arcs = arcs_along(runs.split(line([(0.3, 0.0), (0.0, 0.0), (4.0, 0.0)]))[0])
