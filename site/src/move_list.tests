@@ -19,6 +19,20 @@ test "the moves are listed and numbered" {
   expect tab.texts(css("li abbr")) == ["RFO", "RBI", "LBO"]
 }
 
+// Half a meter out of the turn takes about 480. At its point she would have 535 to spare on the
+// smaller 3, and 250 on the larger.
+test "a push waits until she's out of a turn, unless she needs it to get there" {
+  tab = open_rink()
+  draw(tab, humps(radius: 4.75))
+  expect tab.texts(css("li .title")) == titles
+  expect tab.texts(css("li small"))[3] == "0.5 m, clockwise"
+  draw(tab, humps(radius: 4.85))
+  expect tab.texts(css("li .title"))[..6] == [
+    "Push from the left foot", "Right forward outside", "Push from the right foot",
+    "Left forward inside", "Three turn to backward", "Left backward outside",
+  ]
+}
+
 test "she performs each listed move in turn" {
   set_time_limit(120s)
   tab = open_rink()
