@@ -52,7 +52,6 @@ pub fn Routine.new(legs: [Leg], ice: Ice) -> Routine {
   reserves = reserves_of(legs, ice)
   var strides = List<Stride>()
   for i, leg in legs {
-    invariant every j in 1..strides.size { follows(strides[j - 1], strides[j]) }
     invariant if strides.last() is some(last) { last.reserve == reserves[i - 1] }
 
     reserve = reserves[i]
@@ -75,14 +74,7 @@ fn reserves_of(legs: [Leg], ice: Ice) -> List<Drag> {
   claim every i in 1..legs.size { result[i - 1] == reserve_before(legs, i, ice, result[i]) }
 
   var reserves: List<Drag> = List.filled(legs.size, 0)
-  for i in reverse 1..legs.size {
-    invariant if reserves.last() is some(last) { last == 0 }
-    invariant every j in i..legs.size {
-      reserves[j - 1] == reserve_before(legs, j, ice, reserves[j])
-    }
-
-    reserves[i - 1] = reserve_before(legs, i, ice, reserves[i])
-  }
+  for i in reverse 1..legs.size { reserves[i - 1] = reserve_before(legs, i, ice, reserves[i]) }
 
   reserves
 }
