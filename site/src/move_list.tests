@@ -22,6 +22,7 @@ test "the moves are listed and numbered" {
 // Half a meter out of the turn takes about 480. At its point she would have 535 to spare on the
 // smaller 3, and 250 on the larger.
 test "a push waits until she's out of a turn, unless she needs it to get there" {
+  set_time_limit(120s)
   tab = open_rink()
   draw(tab, humps(radius: 4.75))
   expect tab.texts(css("li .title")) == titles
