@@ -3,7 +3,9 @@ import ./vector { Vector, turn_between }
 
 // A skater is always on an edge, so a straight line becomes an arc of this radius, in meters.
 pub const widest_radius = 200.0
-const tightest_radius = 0.001
+
+// On a tighter arc than this, even a short glide would be a spin on the spot.
+const tightest_radius = 0.05
 
 pub type Radius = F64 where tightest_radius <= it <= widest_radius
 
@@ -11,7 +13,7 @@ pub type Radius = F64 where tightest_radius <= it <= widest_radius
 pub data Arc { start: Vector, heading: F64, bend: Side, radius: Radius, length: F64 }
 
 // The arc that leaves `start` along `heading` and ends at `target`, or beside it if that would take
-// a straight line.
+// a straight line or too tight a curl.
 pub fn Arc.through(start: Vector, heading: F64, target: Vector) -> Arc {
   chord = start.distance(target)
   half_sweep = turn_between(heading, (target - start).angle())

@@ -1,3 +1,4 @@
+import math { tau }
 import ./shapes { line, scribble }
 
 test "a zigzag breaks to the right and then to the left" {
@@ -15,4 +16,10 @@ test "the legs join up, and kink only at the line's sharp points" (seed: u16) {
     expect before.end().distance(after.start) < 1e-6
     expect legs[i - 1].corner is not none or before.end_heading().is_near(after.heading, 1e-9)
   }
+}
+
+// Each of these once ended in a tenth of a meter on a radius of a millimeter or two.
+test "she doesn't spin on the spot where a line ends in a flick" {
+  legs = legs_along(scribble(each(855, 3285, 6561, 12366)).points)
+  expect legs.all(leg => leg.arc.sweep() < tau)
 }
