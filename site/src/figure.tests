@@ -1,6 +1,5 @@
 import ./motion
-import ./shapes { circle, humps, line, scribble }
-import ./vector { Vector }
+import ./shapes { circle, humps, jumping, line, scribble }
 import ./rink
 
 fn figure_of(drawn: Stroke, ice: Ice) -> Figure { compose(drawn, ice) else panic("it's too short") }
@@ -47,7 +46,7 @@ test "the tracing is the listed moves, in order, and stays on the ice" (seed: u1
 test "so is that of a pointer that jumps about, near or far" (jumps: [(i8, i8); 12]) {
   set_time_limit(120s)
   scale = each(0.004, 0.02, 0.2)
-  drawn = Stroke.through(jumps.map(((x, y)) => Vector { x: F64(x), y: F64(y) } * scale))
+  drawn = jumping(jumps, scale)
   figure = compose(drawn, :worn) else return
   expect_faithful(figure)
   expect figure.track.length < drawn.length * 1.2 + 1.0

@@ -42,12 +42,13 @@ data Link { arc: Arc, cost: F64, parent: Int? }
 type Search { run: [Vector], starts_sharp: Bool, ends_sharp: Bool, slots: List<Link?> }
 
 pub fn arcs_along(
-  run: [Vector],
+  drawn: [Vector],
   starts_sharp: Bool = false,
   ends_sharp: Bool = false,
 ) -> List<Arc> {
-  require run.size >= 2
+  require drawn.size >= 2
 
+  run = runs.without_spurs(drawn)
   var search = Search { run, starts_sharp, ends_sharp, slots: List.filled(run.size * lanes, none) }
   for heading in opening_headings(run) { search.branch_out(0, run[0], heading, none) }
 

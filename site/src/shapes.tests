@@ -1,5 +1,5 @@
 // Lines that several files' tests draw.
-import math { tau }
+import math { pi, tau }
 import random
 import ./stroke { Stroke }
 import ./vector { Vector }
@@ -36,4 +36,28 @@ pub fn scribble(seed: u16) -> Stroke {
   }
 
   stroke
+}
+
+// Eight strokes of a jerky hand. Half of them are short, and half turn nearly straight back.
+pub fn jerks(seed: u16) -> Stroke {
+  var rng = random.new(seed), stroke = Stroke.through([Vector {}])
+  var place = Vector {}, heading = tau * rng.float()
+  for _ in 0..8 {
+    length = if rng.chance(0.5) { 0.1 + 0.5 * rng.float() } else { 1.0 + 2.0 * rng.float() }
+    curl = 0.04 * rng.normal()
+    for _ in 0..(length / 0.05).to_int_clamped(1) {
+      heading += curl
+      place += Vector.toward(heading) * 0.05
+      stroke.extend(place)
+    }
+
+    heading += if rng.chance(0.5) { pi + 0.3 * rng.normal() } else { tau * rng.float() }
+  }
+
+  stroke
+}
+
+// A pointer that's only seen now and then. Each step of `jumps` is `scale` meters.
+pub fn jumping(jumps: [(i8, i8)], scale: F64) -> Stroke {
+  Stroke.through(jumps.map(((x, y)) => Vector { x: F64(x), y: F64(y) } * scale))
 }

@@ -7,7 +7,7 @@ import ./edge { Side }
 import ./figure { Figure, compose }
 import ./lettering
 import ./motion
-import ./shapes { humps, scribble, tight_zigzag }
+import ./shapes { humps, jumping, scribble, tight_zigzag }
 import ./speed { Ice }
 import ./stroke { Stroke }
 import ./track { Track }
@@ -126,7 +126,7 @@ test "she holds her foot out of every turn of a scribble, and makes no push that
 test "so she does for a pointer that jumps about" (jumps: [(i8, i8); 12], ice: Ice) {
   set_time_limit(120s)
   scale = each(0.004, 0.02)
-  drawn = Stroke.through(jumps.map(((x, y)) => Vector { x: F64(x), y: F64(y) } * scale))
+  drawn = jumping(jumps, scale)
   jumpy = compose(drawn, ice) else return
   expect_held_exits(jumpy)
   expect_no_early_push(jumpy.track)
