@@ -13,8 +13,12 @@ const bend_change_price = 3.0
 const stray_price = 150.0
 const skew_price = 12.0
 
+// No saving elsewhere makes up for being more than `tolerance` meters from any one point.
+const tolerance = 0.2
+const excess_price = 10_000.0
+
 // A turn is named by the bends on its two sides, so no wiggle at its tip should change them.
-const tip_bend_change_price = 1_000.0
+const tip_bend_change_price = 1_000_000.0
 
 // A run's last step is a hook if it's this many radians off the half meter that leads to it.
 const hook_angle = 0.5
@@ -38,8 +42,14 @@ const lane_width = 0.1
 // The last arc of a chain. `parent` is the slot that holds the rest.
 data Link { arc: Arc, cost: F64, parent: Int? }
 
-// `slots` has an entry for each lane of each point.
-type Search { run: [Vector], starts_sharp: Bool, ends_sharp: Bool, slots: List<Link?> }
+// `tangents` has the run's heading at each point, and `slots` an entry for each lane of each point.
+type Search {
+  run: [Vector],
+  starts_sharp: Bool,
+  ends_sharp: Bool,
+  tangents: List<F64>,
+  slots: List<Link?>,
+}
 
 pub fn arcs_along(
   drawn: [Vector],
@@ -49,7 +59,9 @@ pub fn arcs_along(
   require drawn.size >= 2
 
   run = runs.without_spurs(drawn)
-  var search = Search { run, starts_sharp, ends_sharp, slots: List.filled(run.size * lanes, none) }
+  tangents = List.filled_by(run.size, i => tangent(run, i, ends_sharp))
+  slots: List<Link?> = List.filled(run.size * lanes, none)
+  var search = Search { run, starts_sharp, ends_sharp, tangents, slots }
   for heading in opening_headings(run) { search.branch_out(0, run[0], heading, none) }
 
   for slot in lanes..(run.size - 1) * lanes {
@@ -81,7 +93,10 @@ fn Search.branch_out(edit self, from: Int, start: Vector, heading: F64, parent: 
     // Stopping only at every other point fits as well, for a quarter of the work.
     if to % 2 == 1 and to != last { continue }
     var candidate = Arc.through(start, heading, @run[to])
-    candidate.length = max(candidate.length, shortest_arc)
+
+    // An arc that's much longer than the line that it stands for would be a loop, so it stops
+    // short.
+    candidate.length = candidate.length.clamp(shortest_arc, F64(to - from) * spacing + tolerance)
     stray = stray_from(candidate, @run[from..to + 1])
     @offer(from, to, candidate, stray, parent)
     if stray > hopeless_stray and to - from >= jog_span { return }
@@ -89,7 +104,7 @@ fn Search.branch_out(edit self, from: Int, start: Vector, heading: F64, parent: 
 }
 
 fn Search.offer(edit self, from: Int, to: Int, candidate: Arc, stray: F64, parent: Int?) {
-  skew = turn_between(@tangent(to), candidate.end_heading())
+  skew = turn_between(@tangents[to], candidate.end_heading())
   var cost = arc_price + skew_price * skew * skew
   cost += stray_price * stray * stray * max(candidate.length, 1.0)
   if @link_in(parent) is some(before) {
@@ -99,7 +114,12 @@ fn Search.offer(edit self, from: Int, to: Int, candidate: Arc, stray: F64, paren
 
   lane = (skew / lane_width + F64(lanes) / 2.0).to_int_clamped(0, lanes - 1)
   edit best = @slots[to * lanes + lane]
-  if cost < (best?.cost else F64.infinity()) { best = Link { arc: candidate, cost, parent } }
+  to_beat = best?.cost else F64.infinity()
+
+  // Looking at every point is slow, so it's left for an arc that may win.
+  if cost >= to_beat { return }
+  cost += excess_price * max(worst_stray(candidate, @run[from..to + 1]) - tolerance, 0.0)
+  if cost < to_beat { best = Link { arc: candidate, cost, parent } }
 }
 
 fn Search.link_in(self, slot: Int?) -> Link? { @slots[try slot] }
@@ -115,10 +135,10 @@ fn Search.is_beside(self, i: Int, tip: Int) -> Bool {
 
 // Where a line doubles back on itself, its sharp point may be found a step past the tip. The run
 // then ends in a hook, which the last arc shouldn't curl round to follow.
-fn Search.tangent(self, i: Int) -> F64 {
-  heading = (@run[min(i + 1, @run.size - 1)] - @run[max(i - 1, 0)]).angle()
-  if not @ends_sharp or i < @run.size - 1 { return heading }
-  approach = (@run[i] - @run[max(i - side_span, 0)]).angle()
+fn tangent(run: [Vector], i: Int, ends_sharp: Bool) -> F64 {
+  heading = (run[min(i + 1, run.size - 1)] - run[max(i - 1, 0)]).angle()
+  if not ends_sharp or i < run.size - 1 { return heading }
+  approach = (run[i] - run[max(i - side_span, 0)]).angle()
   if turn_between(approach, heading).abs() > hook_angle { approach } else { heading }
 }
 
@@ -137,12 +157,28 @@ fn Search.cheapest_chain(self) -> List<Arc> {
 fn stray_from(candidate: Arc, points: [Vector]) -> F64 {
   (probes, span) = (5, points.size - 1)
   center = candidate.center()
+  step = candidate.length / F64(span)
   var total = 0.0
   for probe in 1..=probes {
     i = (span * probe).ceil_div(probes + 1)
-    on_arc = center - candidate.inward_at(candidate.length * F64(i) / F64(span)) * candidate.radius
-    total += on_arc.distance(points[i]).powi(2)
+    on_arc = center - candidate.inward_at(step * F64(i)) * candidate.radius
+    gap = on_arc - points[i]
+    total += gap.dot(gap)
   }
 
   (total / F64(probes)).sqrt()
+}
+
+// The farthest that any point is from its own place on the arc.
+fn worst_stray(candidate: Arc, points: [Vector]) -> F64 {
+  center = candidate.center()
+  step = Vector.toward(candidate.bend.sign * candidate.sweep() / F64(points.size - 1))
+  var spoke = candidate.start - center, worst_squared = 0.0
+  for point in points[1..] {
+    spoke = spoke * step.x + spoke.turned_left() * step.y
+    gap = center + spoke - point
+    if gap.dot(gap) > worst_squared { worst_squared = gap.dot(gap) }
+  }
+
+  worst_squared.sqrt()
 }

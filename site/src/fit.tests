@@ -55,6 +55,11 @@ test "the arcs join without a kink, and stay within a boot's length of the line"
 
 test "they cut across a spur that's smoothed over" { expect_close_fit(each(3027, 3200, 9224)) }
 
+test "they follow a flick at the end, and a jog that falls between an arc's probes" {
+  set_time_limit(120s)
+  expect_close_fit(each(2814, 5955, 6326, 8618, 13362, 13807))
+}
+
 test "a run that begins with a small hook backward is still followed" {
   arcs = arcs_along(runs.split(line([(0.3, 0.0), (0.0, 0.0), (4.0, 0.0)]))[0])
   expect arcs.sum(one => one.length) < 4.5

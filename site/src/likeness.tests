@@ -1,6 +1,7 @@
 // How near the finished tracing is to the stroke as it was drawn.
 import ./figure { Figure, compose }
-import ./shapes { jerks, line, scribble }
+import ./lettering
+import ./shapes { jerks, jumping, line, scribble }
 import ./stroke { Stroke }
 import ./vector { Vector }
 
@@ -39,6 +40,26 @@ fn expect_likeness(drawn: Stroke) {
 
   // A slalom or a row of curls could stay near the line, but would be longer.
   expect shown.track.length < drawn.length + boot_length
+}
+
+test "the tracing stays within a boot's length of a scribble" (seed: u16) {
+  set_time_limit(120s)
+  expect_likeness(scribble(seed))
+}
+
+test "and of a jerky line" (seed: u16) {
+  set_time_limit(120s)
+  expect_likeness(jerks(seed))
+}
+
+test "and of a pointer that jumps about" (jumps: [(i8, i8); 12]) {
+  set_time_limit(120s)
+  expect_likeness(jumping(jumps, each(0.004, 0.02)))
+}
+
+test "and of each letter, large or small" {
+  set_time_limit(120s)
+  expect_likeness(lettering.write(each("Emma", "abcdefghi", "jklmnopqr", "stuvwxyz")))
 }
 
 // Each of these once made a loop more than a meter off the stroke.
