@@ -30,6 +30,9 @@ pub fn list_moves(strides: [Stride]) -> List<Move> {
   // The moves are in the order that they're skated, and none is there twice.
   claim every i in 1..result.size { rank(result[i - 1]) < rank(result[i]) }
 
+  // No edge is left out: each stride goes on with the edge before it, or has a row for its own.
+  claim every i in 0..strides.size { is_edge_listed(result, strides, i) }
+
   // No push or turn is left out.
   claim result.count(move => move.action == :push) == strides.count(stride => stride.has_push)
   claim result.count(move => move.action is :turn(_))
@@ -70,13 +73,26 @@ pub fn begins_edge(strides: [Stride], i: Size) -> Bool {
   i == 0 or strides[i].edge != strides[i - 1].edge
 }
 
+spec fn is_edge_listed(listed: [Move], strides: [Stride], i: Int) -> Bool {
+  edge = strides[i].edge
+  (i > 0 and strides[i - 1].edge == edge)
+    or listed.any(move => move.action == :glide and move.stride == i and move.edge == edge)
+}
+
 spec fn happens(move: Move, strides: [Stride]) -> Bool {
   stride = strides.get(move.stride) else return false
   move.edge == stride.edge and match move.action {
     :push => stride.has_push
     :glide => move.stride == 0 or strides[move.stride - 1].edge != move.edge
-    :turn(_) => stride.leg.corner is not none
+    :turn(turn) => is_named_rightly(turn, stride, strides.get(move.stride + 1))
   }
+}
+
+// The path breaks away from her bend at a point that faces into her circle.
+spec fn is_named_rightly(turn: Turn, entry: Stride, exit: Stride?) -> Bool {
+  corner = entry.leg.corner else return false
+  (turn is :three | :rocker) == (corner != entry.leg.arc.bend)
+    and (turn is :three | :bracket) == (exit?.leg.arc.bend == entry.leg.arc.bend)
 }
 
 spec fn comes_next(move: Move, next: Move, strides: [Stride]) -> Bool {
