@@ -23,3 +23,14 @@ test "she doesn't spin on the spot where a line ends in a flick" {
   legs = legs_along(scribble(each(855, 3285, 6561, 12366)).points)
   expect legs.all(leg => leg.arc.sweep() < tau)
 }
+
+test "each leg lies beside its own run, and each corner at that run's sharp point" (seed: u16) {
+  set_time_limit(120s)
+  points = scribble(seed).points
+  drawn_runs = runs.split(points)
+  for leg in legs_along(points) {
+    run = drawn_runs[leg.run]
+    expect run.any(point => point.distance(leg.arc.point_at(leg.arc.length / 2.0)) < 0.3)
+    expect leg.corner is none or leg.arc.end().distance(run[run.size - 1]) < 0.3
+  }
+}

@@ -2,6 +2,7 @@
 import ./course
 import ./moves { Move }
 import ./routine { Routine }
+import ./runs
 import ./speed { Ice }
 import ./stroke { Stroke }
 import ./tracing { Mark }
@@ -12,22 +13,41 @@ pub const shortest = 1.5
 
 // The list of moves and the tracing are both drawn from `marks`.
 pub type Figure { pub readonly track: Track, pub readonly marks: List<Mark> }
+  // Each of the routine's moves has one mark, in the same order.
+  claim @marks.size == moves.list_moves(@track.routine.strides).size
+  claim every i, mark in @marks { mark.move == moves.list_moves(@track.routine.strides)[i] }
+  // The row after a turn is the edge that she leaves it on, so the list never ends with a turn.
+  claim every i in 1..@marks.size {
+    (before, after) = (@marks[i - 1].move, @marks[i].move)
+    before.action is not :turn(_) or is_exit_of(before, after)
+  }
+  claim if @marks.last() is some(last) { last.move.action is not :turn(_) }
 
 pub fn compose(drawn: Stroke, ice: Ice) -> Figure? {
   claim (result is none) == (drawn.length < shortest)
 
-  // Each of the routine's moves has one mark, in the same order.
+  // What she skates is this stroke's own legs, on this ice.
   claim if result is some(figure) {
-    listed = moves.list_moves(figure.track.routine.strides)
-    figure.marks.size == listed.size and every i, mark in figure.marks { mark.move == listed[i] }
+    (strides, legs) = (figure.track.routine.strides, course.legs_along(drawn.points))
+    strides.size == legs.size and every i, stride in strides {
+      identical(stride.leg, legs[i]) and stride.drag == speed.drag_of(legs[i], ice, stride.reserve)
+    }
   }
 
-  // The row after a turn is the edge that she leaves it on.
+  // She switches between forward and backward where one run meets the next, and nowhere else.
   claim if result is some(figure) {
-    every i in 1..figure.marks.size {
-      (before, after) = (figure.marks[i - 1].move, figure.marks[i].move)
-      before.action is not :turn(_) or is_exit_of(before, after)
+    strides = figure.track.routine.strides
+    every i in 1..strides.size {
+      (before, after) = (strides[i - 1], strides[i])
+      after.leg.run
+        == before.leg.run + (if after.edge.travel == before.edge.travel { 0 } else { 1 })
     }
+  }
+
+  // The list has one turn for each sharp point that was found.
+  claim if result is some(figure) {
+    figure.marks.count(mark => mark.move.action is :turn(_))
+      == max(runs.split(drawn.points).size - 1, 0)
   }
 
   if drawn.length < shortest { return none }
@@ -41,6 +61,9 @@ spec fn is_exit_of(turn: Move, next: Move) -> Bool {
     and next.stride == turn.stride + 1
     and next.edge.foot == turn.edge.foot
     and next.edge.travel != turn.edge.travel
+    // In the rule book, a three turn or a bracket changes the rim, and a rocker or a counter keeps
+    // it.
+    and (next.edge.rim != turn.edge.rim) == (turn.action is :turn(:three) | :turn(:bracket))
 }
 
 // The position of the move that she's making after `distance` meters.

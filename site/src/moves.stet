@@ -40,6 +40,9 @@ pub fn list_moves(strides: [Stride]) -> List<Move> {
 
   // Whatever follows a turn is the next stride's edge, unless she pushes there or keeps her edge.
   claim every i in 1..result.size { comes_next(result[i - 1], result[i], strides) }
+  claim if result.last() is some(last) and last.action is :turn(_) {
+    last.stride + 1 == strides.size or strides[last.stride + 1].edge == last.edge
+  }
 
   var moves = List<Move>()
   for i, stride in strides {

@@ -30,10 +30,25 @@ const deepest_opening_spur = 0.5
 const deepest_closing_spur = 0.25
 
 pub fn split(line: [Vector]) -> List<List<Vector>> {
+  // One run ends, and the next begins, at each sharp point that's found. There are no other cuts.
+  spec even = resampled(line)
+  spec found = sharp_points(even)
+  claim result.size == (if even.size < 2 { 0 } else { found.size + 1 })
+  claim if even.size >= 2 {
+    every i, at in found {
+      identical(result[i].last(), even.get(at)) and identical(result[i + 1].first(), even.get(at))
+    }
+  }
+
   points = resampled(line)
   var runs = List<List<Vector>>(), start = 0
   if points.size < 2 { return runs }
-  for end in sharp_points(points) + [points.size - 1] {
+  ends = sharp_points(points) + [points.size - 1]
+  for i, end in ends {
+    invariant runs.size == i and start == (if i == 0 { 0 } else { ends[i - 1] })
+    invariant every j in 0..i { identical(runs[j].last(), points.get(ends[j])) }
+    invariant every j in 1..i { identical(runs[j].first(), points.get(ends[j - 1])) }
+
     runs.push(smoothed(points[start..end + 1]))
     start = end
   }
@@ -59,6 +74,9 @@ fn resampled(line: [Vector]) -> List<Vector> {
 
 // A corner makes several points in a row look sharp, so only the sharpest of them counts.
 fn sharp_points(points: [Vector]) -> List<Int> {
+  claim every at in result { 0 < at < points.size - 1 }
+  claim every i in 1..result.size { result[i - 1] < result[i] }
+
   swings = List.filled_by(points.size, i => pointedness(points, i))
   var found = List<Int>()
   for i, swing in swings {
@@ -84,6 +102,9 @@ fn swing_at(points: [Vector], i: Int, span: Int) -> F64 {
 
 // Takes out the shake of a hand, and leaves both ends where they are.
 fn smoothed(run: [Vector]) -> List<Vector> {
+  claim result.size == run.size
+  claim identical(result.first(), run.first()) and identical(result.last(), run.last())
+
   var points: List<Vector> = run
   for _ in 0..smoothing_passes {
     rough = copy points

@@ -16,6 +16,8 @@ pub type Track {
 }
 
 pub fn Track.new(take routine: Routine) -> Track {
+  claim identical(result.routine, routine)
+
   var track = Track { routine }
   for i, stride in track.routine.strides {
     track.starts.push(track.length)

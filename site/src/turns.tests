@@ -132,6 +132,31 @@ test "so she does for a pointer that jumps about" (jumps: [(i8, i8); 12], ice: I
   expect_no_early_push(jumpy.track)
 }
 
+// The line has six corners, each of which is plainly sharp or plainly gentle.
+fn expect_turns_at_sharp_corners(seed: u16) {
+  var rng = random.new(seed), heading = tau * rng.float()
+  var corners: List<Vector> = [Vector {}], sharp = List<Vector>()
+  for i in 0..7 {
+    corner = corners[i] + Vector.toward(heading) * (0.8 + 0.3 * rng.float())
+    corners.push(corner)
+    degrees = if rng.chance(0.6) { 80.0 + 100.0 * rng.float() } else { 55.0 * rng.float() }
+    if degrees >= 80.0 and i < 6 { sharp.push(corner) }
+    heading += (if rng.chance(0.5) { degrees } else { -degrees }).to_radians()
+  }
+
+  track = skated(corners).track
+  expect track.pivots.size == sharp.size
+  for i, pivot in track.pivots {
+    (before, after) = (motion.pose_at(track, pivot.at - 1e-6), motion.pose_at(track, pivot.at))
+    expect before.edge.travel != after.edge.travel and after.position.distance(sharp[i]) < 0.3
+  }
+}
+
+test "she turns at each sharp corner that's drawn, in order, and at no gentle one" (seed: u16) {
+  set_time_limit(120s)
+  expect_turns_at_sharp_corners(seed)
+}
+
 fn is_one_three_turn(line: [Vector]) -> Bool { turns(skated(line)) == ["Three turn to backward"] }
 
 fn mirrored(line: [Vector]) -> List<Vector> { line.map(point => Vector { ..point, x: -point.x }) }
