@@ -30,7 +30,7 @@ pub fn compose(drawn: Stroke, ice: Ice) -> Figure? {
   claim if result is some(figure) {
     (strides, legs) = (figure.track.routine.strides, course.legs_along(drawn.points))
     strides.size == legs.size and every i, stride in strides {
-      identical(stride.leg, legs[i]) and stride.drag == speed.drag_of(legs[i], ice, stride.reserve)
+      identical(stride.leg, legs[i]) and stride.drag == speed.drag_of(legs[i], ice)
     }
   }
 

@@ -40,7 +40,10 @@ const lanes = 5
 const lane_width = 0.1
 
 // The last arc of a chain. `parent` is the slot that holds the rest.
-data Link { arc: Arc, cost: F64, parent: Int? }
+type Link { arc: Arc, cost: F64, parent: Int? }
+  claim has_fair_length(@arc)
+
+pub spec fn has_fair_length(one: Arc) -> Bool { 0.1 <= one.length <= 9.0 }
 
 // `tangents` has the run's heading at each point, and `slots` an entry for each lane of each point.
 type Search {
@@ -57,6 +60,7 @@ pub fn arcs_along(
   ends_sharp: Bool = false,
 ) -> List<Arc> {
   require drawn.size >= 2
+  claim result.all(has_fair_length)
 
   run = runs.without_spurs(drawn)
   tangents = List.filled_by(run.size, i => tangent(run, i, ends_sharp))
@@ -96,7 +100,13 @@ fn Search.branch_out(edit self, from: Int, start: Vector, heading: F64, parent: 
 
     // An arc that's much longer than the line that it stands for would be a loop, so it stops
     // short.
-    candidate.length = candidate.length.clamp(shortest_arc, F64(to - from) * spacing + tolerance)
+    longest = F64(to - from) * spacing + tolerance
+    candidate.length = if candidate.length < longest {
+      max(candidate.length, shortest_arc)
+    } else {
+      longest
+    }
+
     stray = stray_from(candidate, @run[from..to + 1])
     @offer(from, to, candidate, stray, parent)
     if stray > hopeless_stray and to - from >= jog_span { return }
@@ -104,6 +114,8 @@ fn Search.branch_out(edit self, from: Int, start: Vector, heading: F64, parent: 
 }
 
 fn Search.offer(edit self, from: Int, to: Int, candidate: Arc, stray: F64, parent: Int?) {
+  proved require has_fair_length(candidate)
+
   skew = turn_between(@tangents[to], candidate.end_heading())
   var cost = arc_price + skew_price * skew * skew
   cost += stray_price * stray * stray * max(candidate.length, 1.0)
@@ -143,6 +155,8 @@ fn tangent(run: [Vector], i: Int, ends_sharp: Bool) -> F64 {
 }
 
 fn Search.cheapest_chain(self) -> List<Arc> {
+  claim result.all(has_fair_length)
+
   var chain = List<Arc>()
   var next = @slots[@slots.size - lanes..].filter_map(link => link).min_by(link => link.cost)
   while next is some(link) {

@@ -1,6 +1,7 @@
 import ./course
 import ./routine { Routine }
-import ./shapes { circle, humps, scribble }
+import ./shapes { circle, humps, jerks, scribble }
+import ./speed { Ice }
 
 fn track_along(line: [Vector]) -> Track { Track(Routine(course.legs_along(line), :worn)) }
 
@@ -45,4 +46,37 @@ test "her blade swivels through a turn without a jump" (seed: u16) {
     (before, after) = (pose_at(scribbled, pivot.at - 1e-6), pose_at(scribbled, pivot.at))
     expect vector.turn_between(before.facing, after.facing).abs() < 0.01
   }
+}
+
+// The speed is worked out afresh from the line that she travels, in small steps.
+fn expect_honest_speed(line: [Vector], ice: Ice) {
+  skated = Track(Routine(course.legs_along(line), ice))
+  var energy = 0.0
+  for i, stride in skated.routine.strides {
+    if stride.has_push { energy = 4.5 * 4.5 }
+    curve = stride.leg.arc
+    for step in 0..20 {
+      along = curve.length * F64(step) / 20.0
+      (from, to) = (curve.point_at(along), curve.point_at(along + curve.length / 20.0))
+      swing = curve.inward_at(along).distance(curve.inward_at(along + curve.length / 20.0))
+      energy -= ice.drag_per_meter / 1000.0 * from.distance(to) + 0.25 * swing
+      expect i == 0 or 2.0 <= pose_at(skated, skated.starts[i] + along).speed <= 4.5
+    }
+
+    if stride.leg.corner is not none { energy -= 1.5 }
+    expect pose_at(skated, skated.starts[i] + curve.length).speed.is_near(energy.sqrt(), 0.02)
+  }
+}
+
+test "she's shown at the speed that her path leaves her, which is never below 2 m/s" (
+  seed: u16,
+  ice: Ice,
+) {
+  set_time_limit(120s)
+  expect_honest_speed(jerks(seed).points, ice)
+}
+
+test "even where one leg once cost more than a push gives" {
+  set_time_limit(120s)
+  expect_honest_speed(scribble(each(855, 3285, 6561, 12366)).points, :pond)
 }

@@ -1,11 +1,11 @@
 // Decides how a course is skated: on which foot and edge, facing which way, and with which pushes.
 import ./course { Leg }
 import ./edge { Edge }
-import ./speed { Drag, Ice, least_energy, pushed_energy }
+import ./speed { Ice, least_energy, pushed_energy }
 
 // One leg as it's skated. `arrival` is the energy that she brings to it, before any push.
 // `reserve` is what she'll spend after it, before the next place where she may push.
-pub data Stride { leg: Leg, edge: Edge, has_push: Bool, arrival: Int, drag: Drag, reserve: Drag }
+pub data Stride { leg: Leg, edge: Edge, has_push: Bool, arrival: Int, drag: Int, reserve: Int }
 
 pub fn Stride.departure(self) -> Int {
   (if @has_push { pushed_energy } else { @arrival }) - @drag
@@ -44,9 +44,10 @@ spec fn follows(before: Stride, after: Stride) -> Bool {
 }
 
 pub fn Routine.new(legs: [Leg], ice: Ice) -> Routine {
+  proved require course.has_places_to_push(legs)
   claim result.strides.size == legs.size
   claim every i, stride in result.strides {
-    identical(stride.leg, legs[i]) and stride.drag == speed.drag_of(legs[i], ice, stride.reserve)
+    identical(stride.leg, legs[i]) and stride.drag == speed.drag_of(legs[i], ice)
   }
 
   reserves = reserves_of(legs, ice)
@@ -55,7 +56,7 @@ pub fn Routine.new(legs: [Leg], ice: Ice) -> Routine {
     invariant if strides.last() is some(last) { last.reserve == reserves[i - 1] }
 
     reserve = reserves[i]
-    drag = speed.drag_of(leg, ice, reserve)
+    drag = speed.drag_of(leg, ice)
     stride = if strides.last() is some(last) {
       next_stride(last, leg, drag, reserve)
     } else {
@@ -68,29 +69,58 @@ pub fn Routine.new(legs: [Leg], ice: Ice) -> Routine {
   Routine { strides }
 }
 
-fn reserves_of(legs: [Leg], ice: Ice) -> List<Drag> {
+fn reserves_of(legs: [Leg], ice: Ice) -> List<Int> {
+  proved require course.has_places_to_push(legs)
   claim result.size == legs.size
   claim if result.last() is some(last) { last == 0 }
-  claim every i in 1..legs.size { result[i - 1] == reserve_before(legs, i, ice, result[i]) }
+  claim every i in 1..legs.size {
+    result[i - 1]
+      == (if legs[i - 1].allows_push_after() { 0 } else { speed.drag_of(legs[i], ice) + result[i] })
+  }
 
-  var reserves: List<Drag> = List.filled(legs.size, 0)
-  for i in reverse 1..legs.size { reserves[i - 1] = reserve_before(legs, i, ice, reserves[i]) }
+  // One push is always enough to reach the next place where she may push.
+  claim every i, reserve in result {
+    reserve >= 0 and speed.drag_of(legs[i], ice) + reserve <= pushed_energy - least_energy
+  }
+
+  var reserves: List<Int> = List.filled(legs.size, 0)
+  for i in reverse 1..legs.size {
+    invariant every j, reserve in reserves { is_modest(reserve, legs[j]) }
+
+    reserves[i - 1] = reserve_before(legs, i, ice, reserves[i])
+  }
 
   reserves
 }
 
+// A reserve is only for the meters that she has to stay on her foot.
+spec fn is_modest(reserve: Int, leg: Leg) -> Bool {
+  if leg.allows_push_after() { return reserve == 0 }
+  0 <= reserve <= 5_000 and F64(reserve) <= 6_810.0 * (leg.held() + 0.102)
+}
+
 // If she may not push at the start of leg `i`, she has to bring enough for it and its `reserve`.
-fn reserve_before(legs: [Leg], i: Int, ice: Ice, reserve: Drag) -> Drag {
-  if legs[i - 1].allows_push_after() { 0 } else { speed.drag_of(legs[i], ice, reserve) + reserve }
+fn reserve_before(legs: [Leg], i: Int, ice: Ice, reserve: Int) -> Int {
+  proved require course.has_places_to_push(legs) and 0 < i < legs.size
+  proved require is_modest(reserve, legs[i])
+  claim is_modest(result, legs[i - 1])
+
+  if legs[i - 1].allows_push_after() { return 0 }
+  drag = speed.drag_of(legs[i], ice)
+  prove 0.0 <= legs[i].arc.length <= 0.602 and legs[i].corner is none
+  prove 0 <= drag <= 5_000
+  prove F64(drag + reserve) <= F64(drag) + F64(reserve) + 0.001
+  prove F64(drag + reserve) <= 4_200.0
+  drag + reserve
 }
 
 // By custom a figure opens on a forward outside edge, which is the foot on the side of the bend.
-fn opening(leg: Leg, drag: Drag, reserve: Drag) -> Stride {
+fn opening(leg: Leg, drag: Int, reserve: Int) -> Stride {
   bend = leg.arc.bend
   Stride { leg, edge: Edge.round(bend, bend, :forward), has_push: true, arrival: 0, drag, reserve }
 }
 
-fn next_stride(before: Stride, leg: Leg, drag: Drag, reserve: Drag) -> Stride {
+fn next_stride(before: Stride, leg: Leg, drag: Int, reserve: Int) -> Stride {
   arrival = before.departure()
   has_push = arrival < least_energy + drag + reserve
   foot = if has_push { before.edge.foot.other() } else { before.edge.foot }

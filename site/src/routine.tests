@@ -23,12 +23,15 @@ test "a push puts her on the other foot's other edge" {
   expect strides[7].edge.code() == "LFO" and strides[8].edge.code() == "RFI"
 }
 
-// On a pond seven legs and a turn leave her 1,800 to spare, and six leave her 3,650.
+// On a pond 7.5 meters and a turn leave her 875 to spare, and a quarter of a meter takes 462.
 test "she pushes before a turn if she couldn't skate out of it, and otherwise after its exit" {
-  (before_point, exit_legs, expected) = each((6, 1, [0, 7]), (7, 1, [0, 6]), (6, 2, [0, 5]))
+  (first, second, expected) = each((0.25, 0.0, [0, 8]), (0.5, 0.0, [0, 6]), (0.25, 0.25, [0, 6]))
   var legs = meter_legs(10)
-  legs[before_point - 1].corner = :right
-  legs[before_point].ends_in_exit = exit_legs > 1
+  legs[0].arc.length = 1.5
+  legs[6].corner = :right
+  legs[7].arc.length = first
+  legs[7].exit_left = second
+  if second > 0.0 { legs[8].arc.length = second }
   expect pushes(Routine(legs, :pond)) == expected
 }
 

@@ -17,15 +17,24 @@ pub table Ice | label: Str | drag_per_meter: F64 {
   pond        | "Pond"     | 1_800.0
 }
 
-// One push is always enough to reach the next place where she may push.
-pub type Drag = Int where 0 <= it <= pushed_energy - least_energy
+// The energy that a leg takes, with the turn at its end.
+pub fn drag_of(leg: Leg, ice: Ice) -> Int {
+  claim result >= 0
 
-// The energy that a leg takes, with the turn at its end. `reserve` is what the legs after it take
-// before she may push again.
-pub fn drag_of(leg: Leg, ice: Ice, reserve: Drag) -> Drag {
+  // She pays in full, but for the fraction.
+  claim if 0.0 <= leg.arc.length <= 2.0 {
+    owed = ice.drag_per_meter * leg.arc.length + 250.0 * (leg.arc.length / leg.arc.radius)
+    (F64(result) - owed - (if leg.corner is none { 0.0 } else { 1_500.0 })).abs() <= 1.001
+  }
+
+  // The most is on a pond, round the tightest arc.
+  claim if 0.0 <= leg.arc.length <= 2.0 {
+    F64(result) <= 6_801.0 * leg.arc.length + (if leg.corner is none { 0.001 } else { 1_500.001 })
+  }
+
   gliding = ice.drag_per_meter * leg.arc.length + drag_per_radian * leg.arc.sweep()
   turning = if leg.corner is none { 0.0 } else { drag_per_turn }
-  (gliding + turning).to_int_clamped(0, pushed_energy - least_energy - reserve)
+  (gliding + turning).to_int_clamped(0)
 }
 
 pub fn meters_per_second(energy: Int) -> F64 { (F64(energy) / 1000.0).sqrt() }

@@ -67,9 +67,7 @@ test "she keeps her foot and her speed through each turn of a tight zigzag" {
   expect_exit_edges(zigzag)
 
   // She pays in full for every leg, so it's her pushes that keep her going.
-  expect zigzag.track.routine.strides.all(
-    stride => stride.drag == speed.drag_of(stride.leg, ice, 0)
-  )
+  expect zigzag.track.routine.strides.all(stride => stride.drag == speed.drag_of(stride.leg, ice))
   var distance = zigzag.track.starts[1]
   while distance <= zigzag.track.length {
     expect motion.pose_at(zigzag.track, distance).speed >= 2.0
