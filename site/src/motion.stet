@@ -1,6 +1,5 @@
 // Where the skater is at each moment, and how she holds herself.
 import math { pi }
-import ./arc { Arc }
 import ./edge { Edge }
 import ./routine { Stride }
 import ./speed
@@ -31,7 +30,12 @@ pub data Pose {
 }
 
 pub fn pose_at(track: Track, distance: F64) -> Pose {
-  claim points_toward(result.lean, result.position, track.locate(distance).0.leg.arc.center())
+  spec place = track.locate(distance)
+  claim identical(result.position, place.0.leg.arc.point_at(place.1))
+    and result.edge == place.0.edge
+  claim points_toward(result.lean, result.position, place.0.leg.arc.center())
+  claim aims_at(result.lean, result.position, place.0.leg.arc.center())
+  claim is_steep_enough(result.lean)
 
   (stride, along) = track.locate(distance)
   curve = stride.leg.arc
@@ -44,12 +48,7 @@ pub fn pose_at(track: Track, distance: F64) -> Pose {
     position,
     edge: stride.edge,
     facing: curve.heading_at(along) + reversal + swivel_at(track, distance),
-    lean: lean_toward(
-      position,
-      curve.center(),
-      slope_at(track, distance, meters_per_second),
-      curve.radius,
-    ),
+    lean: lean_toward(position, curve.center(), slope_at(track, distance, meters_per_second)),
     speed: meters_per_second,
     push: min((distance - last_push) / push_reach, 1.0),
     gather: max(turning_at(track, distance), 1.0 - eased((next_push - distance) / push_reach)),
@@ -65,10 +64,39 @@ spec fn points_toward(lean: Vector, position: Vector, center: Vector) -> Bool {
     and not (lean.y < 0.0 and center.y >= position.y)
 }
 
-fn lean_toward(position: Vector, center: Vector, slope: Slope, radius: arc.Radius) -> Vector {
-  claim points_toward(result, position, center)
+// `lean` is no more than a millionth of a radian off the line from `position` to `center`.
+spec fn aims_at(lean: Vector, position: Vector, center: Vector) -> Bool {
+  (x, y) = (center.x - position.x, center.y - position.y)
+  (lean.x * y - lean.y * x).abs() <= 1e-9 and lean.x * x + lean.y * y >= 0.001
+}
 
-  (center - position) * (slope / radius)
+// She leans by at least 2°, and by no more than 31°.
+spec fn is_steep_enough(lean: Vector) -> Bool {
+  0.0015 <= lean.x * lean.x + lean.y * lean.y <= 0.361
+}
+
+fn lean_toward(position: Vector, center: Vector, slope: Slope) -> Vector {
+  claim points_toward(result, position, center) and aims_at(result, position, center)
+  claim is_steep_enough(result)
+
+  inward_unit(center - position) * slope
+}
+
+// `spoke` runs from her blade to the center of her arc.
+fn inward_unit(spoke: Vector) -> Vector {
+  claim spoke.x.abs() <= 201.0 and spoke.y.abs() <= 201.0
+  claim result.x.abs() <= 1.001 and result.y.abs() <= 1.001
+  claim (result.x * result.x + result.y * result.y - 1.0).abs() <= 1e-9
+  claim (result.x * spoke.y - result.y * spoke.x).abs() <= 1e-10
+  claim result.x * spoke.x + result.y * spoke.y >= 0.039
+  claim points_toward(result, Vector {}, spoke)
+
+  // That a spoke is as long as its arc's radius takes sines and cosines, which the prover can't
+  // follow.
+  radius = spoke.length()
+  is_on_arc = spoke.x.abs() <= 201.0 and spoke.y.abs() <= 201.0 and radius >= 0.04
+  if not is_on_arc { panic("she's off her arc") }
+  spoke / radius
 }
 
 // The meters that the performance covers in a second. It lingers over each turn, which at her real

@@ -80,3 +80,21 @@ test "even where one leg once cost more than a push gives" {
   set_time_limit(120s)
   expect_honest_speed(scribble(each(855, 3285, 6561, 12366)).points, :pond)
 }
+
+// The claims take the center from Arc.center, so this finds it from the places that she passes.
+test "she leans into the curve that she's seen to skate" (seed: u16) {
+  set_time_limit(120s)
+  skated = track_along(jerks(seed).points)
+  for i, stride in skated.routine.strides {
+    quarter = stride.leg.arc.length / 4.0
+    at = skated.starts[i]
+    (before, pose) = (pose_at(skated, at + quarter), pose_at(skated, at + 2.0 * quarter))
+    after = pose_at(skated, at + 3.0 * quarter)
+    inward = before.position.mix(after.position, 0.5) - pose.position
+    expect vector.turn_between(pose.lean.angle(), inward.angle()).abs() < 1e-3
+
+    // Her lean is on the side of her own body that her edge calls for.
+    to_left = (after.position - before.position).turned_left() * pose.edge.travel.sign
+    expect pose.lean.dot(to_left) * pose.edge.lean().sign > 0.0
+  }
+}
