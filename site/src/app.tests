@@ -1,0 +1,94 @@
+// The layout on a phone, upright and on its side.
+import test_tabs { BrowserTab, css, open_blank_tab, role, wait }
+import ./gestures { current_title, is_silver, pixel_of, summary }
+import ./shapes { line }
+
+with test_tabs
+
+fn open_phone(width: Int, height: Int) -> BrowserTab {
+  tab = open_blank_tab()
+  tab.add_touch_screen()
+  tab.resize(width, height)
+  tab.visit("/")
+  tab.set_frame_rate(4)
+  tab
+}
+
+fn skate_name(tab: BrowserTab, name: Str) {
+  tab.type("A name to skate", name)
+  tab.tap("Skate it")
+}
+
+// The header, the rink and the list are one above another, and none of them sticks out.
+fn expect_one_column(tab: BrowserTab, width: Int, height: Int) {
+  expect not tab.overflows_horizontally(css("html"))
+    and not tab.overflows_horizontally(css("aside"))
+  var bottom = F64.min_value()
+  for part in ["main > header", "canvas", "aside"] {
+    box = tab.bounding_box(css(part))
+    expect box.x >= -0.5 and box.x + box.width <= F64(width) + 0.5 and box.y >= bottom
+    bottom = box.y + box.height
+  }
+
+  // The whole rink fits on the screen, in its own shape, and nearly fills it one way or the other.
+  rink = tab.bounding_box(css("canvas"))
+  expect (rink.width / rink.height).is_near(1200.0 / 730.0, 0.01) and rink.height <= F64(height)
+  expect rink.width >= 0.95 * F64(width) or rink.height >= 0.85 * F64(height)
+}
+
+test "the page fits a phone, with an empty list, a refusal or a long list" {
+  set_time_limit(120s)
+  (width, height) = each((320, 568), (390, 800), (800, 390))
+  tab = open_phone(width, height)
+  expect_one_column(tab, width, height)
+
+  skate_name(tab, "Zoë")
+  expect_one_column(tab, width, height)
+  refusal = tab.bounding_box(role(:alert))
+  expect refusal.x >= 0.0 and refusal.x + refusal.width <= F64(width)
+
+  skate_name(tab, "Emma")
+  expect summary(tab).contains(" 6 turns")
+  expect_one_column(tab, width, height)
+  expect not tab.overflows_horizontally(css("ol"))
+  expect tab.bounding_boxes(css("li button")).all(row => row.height >= 40.0)
+}
+
+// A groove is thinner than one of a phone's pixels, so this looks between them too.
+fn has_groove(tab: BrowserTab, x: F64, y: F64) -> Bool {
+  [0.0, 0.03, 0.06, 0.09].any(nudge => is_silver(tab, x, y + nudge))
+}
+
+test "a finger draws on a phone's rink without scrolling the page, and can tap a move" {
+  set_time_limit(120s)
+  tab = open_phone(320, 568)
+  top = tab.bounding_box(css("canvas")).y
+  for i, place in line([(-4.0, -6.0), (-4.0, 4.0), (4.0, 4.0)]) {
+    pixel = pixel_of(tab, place)
+    if i == 0 {
+      tab.finger_down(css("canvas"), pixel.x, pixel.y)
+    } else {
+      tab.finger_move(css("canvas"), pixel.x, pixel.y)
+    }
+  }
+
+  tab.finger_up()
+  expect summary(tab).starts_with("18 m") and summary(tab).contains(" 1 turn ")
+  wait(10s)
+  expect tab.bounding_box(css("canvas")).y == top
+  expect has_groove(tab, -1.0, 4.0) and not has_groove(tab, -1.0, -4.0)
+  tab.tap(css("li:first-child button"))
+  expect current_title(tab).starts_with("Push") and not has_groove(tab, -1.0, 4.0)
+}
+
+test "on a phone the list keeps up with her, and the rink stays where it is" {
+  set_time_limit(120s)
+  tab = open_phone(320, 568)
+  skate_name(tab, "mum")
+  top = tab.bounding_box(css("canvas")).y
+  wait(20s)
+  (list, row) = (tab.bounding_box(css("ol")), tab.bounding_box(css("[aria-current]")))
+  expect tab.bounding_box(css("li:first-child")).y < list.y
+  expect list.y <= row.y and row.y + row.height <= list.y + list.height
+  expect tab.bounding_box(css("canvas")).y == top
+}
