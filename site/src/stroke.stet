@@ -9,6 +9,7 @@ pub const longest = 400.0
 const shortest_step = 0.08
 
 pub type Stroke { pub readonly points: List<Vector> = [], pub readonly length: F64 = 0.0 }
+  claim @length <= longest
 
 pub fn Stroke.new() -> Stroke { Stroke {} }
 
@@ -20,13 +21,18 @@ pub fn Stroke.through(points: [Vector]) -> Stroke {
 
 pub fn Stroke.is_full(self) -> Bool { @length >= longest }
 
-// Draws on to `target`, or as near to it as the boards allow.
+// Draws on to `target`, or as near to it as the boards and the stroke's limit allow.
 pub fn Stroke.extend(edit self, target: Vector) {
-  point = to_centimeters(rink.keep_inside(target))
+  var point = to_centimeters(rink.keep_inside(target))
   if @points.last() is some(last) {
     step = last.distance(point)
     if step < shortest_step or @is_full() { return }
-    @length += step
+    if @length + step <= longest {
+      @length += step
+    } else {
+      point = to_centimeters(last.mix(point, (longest - @length) / step))
+      @length = longest
+    }
   }
 
   @points.push(point)
