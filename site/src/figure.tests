@@ -33,6 +33,17 @@ fn expect_faithful(figure: Figure) {
     expect mark.cuts.all(cut => cut.length_by(figure.track.length) == cut.arc.length)
   }
 
+  // A push's slash begins beside her blade, and a turn's scrape ends at its point.
+  for mark in figure.marks {
+    curve = figure.track.routine.strides[mark.move.stride].leg.arc
+    scrapes = mark.cuts.filter(cut => cut.grain == :scrape).map(cut => cut.arc)
+    match mark.move.action {
+      :push => expect scrapes.size == 1 and scrapes[0].start.distance(curve.start) < 0.1
+      :turn(_) => expect scrapes.size == 1 and scrapes[0].end().distance(curve.end()) < 1e-6
+      :glide => expect scrapes.is_empty() and mark.cuts[0].arc == curve
+    }
+  }
+
   for cut in grooves {
     middle = cut.arc.point_at(cut.arc.length / 2.0)
     expect rink.keep_inside(middle).distance(middle) < 0.9

@@ -1,5 +1,7 @@
 import test_tabs { css, wait }
+import ./figure
 import ./gestures { current_title, draw, is_gold, is_silver, open_rink }
+import ./lettering
 import ./shapes { humps }
 
 with test_tabs
@@ -17,6 +19,16 @@ test "the moves are listed and numbered" {
   expect tab.texts(css("li .title")) == titles
   expect tab.texts(css("li .place")) == ["1", "2", "3", "4", "5", "6"]
   expect tab.texts(css("li abbr")) == ["RFO", "RBI", "LBO"]
+}
+
+test "a long list has every one of the figure's moves, in order" {
+  shown = figure.compose(lettering.write("Michelle"), :worn) else panic("it's too short")
+  tab = open_rink()
+  tab.type("A name to skate", "Michelle")
+  tab.press("enter")
+  expect shown.marks.size > 20
+  expect tab.texts(css("li .title")) == shown.marks.map(mark => mark.move.title())
+  expect tab.texts(css("li .place")) == List.filled_by(shown.marks.size, i => "{i + 1}")
 }
 
 // Half a meter out of the turn takes about 480. At its point she would have 535 to spare on the

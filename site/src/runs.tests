@@ -17,6 +17,13 @@ test "a corner counts once if it's sharp, wherever it falls between the points" 
   expect runs.size == (if degrees.abs() < 60.0 { 1 } else { 2 })
 }
 
+test "a sharp point is found if it's half a meter from an end, or from the last one" {
+  (far, degrees) = (3.0 + F64(each(0..10)) / 100.0, each(80.0, 135.0, 180.0))
+  (back, near) = (Vector { x: -far }, Vector.toward(degrees.to_radians()) * 0.5)
+  expect split([back, Vector {}, near]).size == 2 and split([near, Vector {}, back]).size == 2
+  expect split([back, Vector {}, near, near + Vector { x: 3.0 }]).size == 3
+}
+
 test "two humps meet at one sharp point" { expect split(humps()).size == 2 }
 
 test "a dot has no runs" {

@@ -1,6 +1,7 @@
-import test_tabs { wait }
-import ./gestures { draw, is_silver, open_rink }
-import ./shapes { humps }
+import test_tabs { BrowserTab, css, wait }
+import ./gestures { colors_near, draw, is_silver, open_rink }
+import ./shapes { circle, humps }
+import ./vector { Vector }
 
 with test_tabs
 
@@ -12,4 +13,19 @@ test "the tracing appears only as she skates it" {
   expect is_silver(tab, -3.0, 3.0) and not is_silver(tab, 3.0, 3.0)
   wait(7s)
   expect is_silver(tab, 3.0, 3.0)
+}
+
+fn is_dress(tab: BrowserTab, x: F64, y: F64) -> Bool {
+  colors_near(tab, x, y).any(color => color.r > 220 and color.g < 120)
+}
+
+// Her first edge begins at about (2.9, 0.7), and her waist is painted 1.3 meters up the picture.
+test "she's painted leaning into her circle, whichever way it runs" {
+  set_time_limit(120s)
+  side = each(1.0, -1.0)
+  tab = open_rink()
+  draw(tab, circle(3.0).map(point => Vector { ..point, x: side * point.x }))
+  tab.click(css("li:nth-child(2) button"))
+  expect is_dress(tab, side * 2.45, 2.0)
+  expect not is_dress(tab, side * 2.9, 2.0) and not is_dress(tab, side * 3.35, 2.0)
 }

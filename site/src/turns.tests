@@ -155,6 +155,17 @@ test "she turns at each sharp corner that's drawn, in order, and at no gentle on
   expect_turns_at_sharp_corners(seed)
 }
 
+test "she changes her bend nowhere near a turn's point" (seed: u16) {
+  set_time_limit(120s)
+  track = skated(scribble(seed).points).track
+  strides = track.routine.strides
+  for i in 1..strides.size {
+    (before, after) = (strides[i - 1].leg, strides[i].leg)
+    if before.corner is not none or before.arc.bend == after.arc.bend { continue }
+    expect track.pivots.all(pivot => (pivot.at - track.starts[i]).abs() >= 0.35)
+  }
+}
+
 fn is_one_three_turn(line: [Vector]) -> Bool { turns(skated(line)) == ["Three turn to backward"] }
 
 fn mirrored(line: [Vector]) -> List<Vector> { line.map(point => Vector { ..point, x: -point.x }) }
