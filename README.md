@@ -12,23 +12,27 @@ It's written in Stet, whose pages are experimental. It has been tried only in Ch
 
 | Rule | Proved | Only tested |
 |-|-|-|
-| She leans toward the center of her arc. | Her edge bends the way her arc does. Along neither axis of the rink does her lean point away from the center. | That the lean is never zero and aims straight at the center, and that her body follows it. |
-| Each sharp turn switches between forward and backward once. | She switches at each sharp point that was found, and nowhere else. | Finding the sharp points, and fitting the arcs. |
-| She leaves each turn on the foot that she entered it on. | She's on the same foot on both sides of the point, and the row after a turn is the edge that she leaves it on. | How far past the point she stays on that foot, and that the list never ends with a turn. |
-| The list matches the tracing in number and order. | Each move has one mark, in the same order. Each listed move happens, in that order, and no push or turn is left out. | That no edge is left out, where the marks lie, the turns' names, and what the page shows. |
-| She pushes only where speed requires it. | She pushes just where gliding on to the next place where she may push, or to the end, would leave her below 2 m/s, and she ends no stretch slower than that. | Where those places are, and how much speed a stretch takes. From one to the next, she's never charged more than a push gives her. |
+| She leans toward the center of her arc. | Her edge bends the way her arc does. She always leans by 2° to 31°, and straight at that arc's center, to within a millionth of a radian. | Finding which arc she's on and where its center is, and that her body and its picture follow the lean. |
+| Each sharp turn switches between forward and backward once. | The stroke is cut into runs at each sharp point that was found, and nowhere else. She skates that stroke's own legs, one run after another, and switches just where a run meets the next. The list has one turn for each such point. | Finding the sharp points. That each leg lies along its run, so that she turns within 0.3 m of the point that was found. |
+| The tracing follows the stroke. | | It's never more than 0.3 m from the stroke. It passes within 0.3 m of all of the stroke, except that it may cut off a spur within 0.6 m of a turn or an end. |
+| She leaves each turn on the foot that she entered it on. | She's on the same foot on both sides of the point. The row after a turn is the edge that she leaves it on, so the list never ends with a turn. | How far past the point she stays on that foot. |
+| The list matches the tracing in number and order. | Each move has one mark, in the same order. Each listed move happens, in that order, and no edge, push or turn is left out. A turn has the name that its bends and the way it faces call for. | Where the marks lie, judging which way a point faces, and what the page shows. |
+| She pushes only where speed requires it. | She pushes just where gliding on to the next place where she may push, or to the end, would leave her below 2 m/s. She pays in full for every meter, bend and turn, and ends no leg slower than that. After a sharp point there's a place to push within about 0.6 m and before the next point, and from there one every 1.5 m or less. | That the first such place comes as soon as a turn's exit is over, and the speed that she's shown at along a leg. |
 
-The proofs are about calls that return. That none panics is only tested.
+The proofs are about calls that return. That none panics is only tested. Two things that they rest on are checked on every call, which panics if one is false: that the fit found arcs for each run, and that her blade is between 4 cm and about 200 m from her arc's center.
+
+The fit is a search, so its limits hold for the lines that were tried: scribbles, jerky lines, a pointer that jumps about, and every letter. The layout is tested at 320 and 390 pixels wide, and on a phone that's on its side.
 
 ## Choices
 
-- A point is sharp if the line swings by about 65° or more at its tip, or makes a hairpin. One within half a meter of an end, or of the last sharp point, is smoothed over.
+- A point is sharp if the line swings by about 65° or more at its tip, or makes a hairpin. One that's less than half a meter from an end, or from the last sharp point, may be smoothed over. If the line doubles back there, the tracing cuts across the spur.
+- An arc's radius is from 5 cm to 200 meters.
 - A turn that keeps its bend is a three turn if its point faces into the curve that she arrives on, and a bracket if it faces out. One that changes its bend is a rocker if it faces in, and a counter if it faces out.
 - Which way a point faces is judged by the half meter of drawn line on each side of it. Where those two sides lie within 20° of each other, the line can't settle it, and the point is taken to face in. So there a turn that keeps its bend is a three turn, and one that changes its bend is a rocker.
 - Her arcs don't change their bend within about half a meter of a sharp point, so a wiggle at its tip doesn't rename the turn.
 - She changes feet at each push, and makes every turn on one foot. She stays on that foot for at least half a meter past the point, or at least halfway to the next sharp point or the end, if that's less than a meter on.
 - She may push again within a few centimeters of there, and then at least every 1.5 meters until the next turn. Once she has pushed off, she never drops below 2 m/s. So if she hasn't the speed to get through a turn and out of it, she pushes before it. She makes no push that could wait for the next place where she may push.
 - The performance lingers over turns, and she's drawn larger than life.
-- A stroke is 1.5 to 400 meters long. A typed name has up to ten letters, from A to Z.
+- A stroke is 1.5 to 400 meters long, and one that would be longer is ended there. A typed name has up to ten letters, from A to Z.
 
 Of Stet's parts, the page uses the look and toasts. It leaves extra/data_table, since the moves are a plain list in a fixed order, and extra/zoomable, since a drag on the rink draws.
