@@ -15,6 +15,19 @@ test "the tracing appears only as she skates it" {
   expect is_silver(tab, 3.0, 3.0)
 }
 
+test "after a move is clicked, she can skate on and finish the tracing" {
+  set_time_limit(120s)
+  tab = open_rink()
+  draw(tab, humps())
+  wait(10s)
+  tab.click(css(".title", text: "Three turn to backward"))
+  expect not is_silver(tab, 3.0, 3.0)
+  tab.click("Skate on")
+  expect is_silver(tab, -3.0, 3.0)
+  wait(6s)
+  expect is_silver(tab, 3.0, 3.0)
+}
+
 fn is_dress(tab: BrowserTab, x: F64, y: F64) -> Bool {
   colors_near(tab, x, y).any(color => color.r > 220 and color.g < 120)
 }
