@@ -1,6 +1,6 @@
 import test_tabs { BrowserTab, css, wait }
-import ./gestures { colors_near, draw, is_silver, open_rink }
-import ./shapes { circle, humps }
+import ./gestures { colors_near, drag_along, draw, is_silver, open_rink }
+import ./shapes { circle, humps, line }
 import ./vector { Vector }
 
 with test_tabs
@@ -26,6 +26,40 @@ test "after a move is clicked, she can skate on and finish the tracing" {
   expect is_silver(tab, -3.0, 3.0)
   wait(6s)
   expect is_silver(tab, 3.0, 3.0)
+}
+
+// What a person can do to a figure, short of replacing it.
+type Step = click(Row) | enter(Row) | press_control | watch | tap_rink | give_up_stroke
+type Row = Int where 1 <= it <= 6
+
+fn take_step(tab: BrowserTab, step: Step) {
+  match step {
+    :click(row) => tab.click(css("li:nth-child({row}) button"))
+    :enter(row) => tab.press_in(css("li:nth-child({row}) button"), "enter")
+    :press_control => if tab.count(css(".arena button")) > 0 { tab.click(css(".arena button")) }
+    :watch => wait(2s)
+    :tap_rink => draw(tab, line([(5.0, 5.0)]))
+    :give_up_stroke => {
+      drag_along(tab, line([(-9.0, -5.0), (9.0, -5.0)]))
+      tab.press("escape")
+      tab.pointer_up()
+    }
+  }
+}
+
+test "whatever is done to a figure, its whole tracing is at most one press away" (
+  steps: [Step; 4],
+) {
+  set_time_limit(120s)
+  tab = open_rink()
+  draw(tab, humps())
+  for step in steps { take_step(tab, step) }
+
+  if tab.is_visible("Skate on") { tab.click("Skate on") }
+  tab.hover(css("h1"))
+  wait(9s)
+  expect tab.count(css("li.ahead")) == 0
+  expect is_silver(tab, -3.0, 3.0) and is_silver(tab, 3.0, 3.0) and is_silver(tab, 5.4, 1.8)
 }
 
 fn is_dress(tab: BrowserTab, x: F64, y: F64) -> Bool {
