@@ -54,7 +54,7 @@ h1 { font: italic 400 2.25rem / 1.1 var(--font-heading); letter-spacing: 0 }
   container-type: size;
 }
 
-/* The canvas keeps its shape, and leaves room for the controls under it. */
+/* The canvas keeps its shape, and leaves room for the button under it. */
 canvas {
   display: block;
   width: min(100cqw, (100cqh - 6rem) * 1200 / 730);
@@ -63,6 +63,8 @@ canvas {
   touch-action: none;
   user-select: none;
 }
+
+.play { min-width: 8rem }
 
 @media (max-width: 62rem) {
   main { display: flex; flex-direction: column; gap: 1rem; height: auto; padding: 1rem 0.75rem }

@@ -18,8 +18,22 @@ view Page() {
     </header>
     <section class="arena">
       <Stage/>
+      <PlayButton/>
     </section>
     <MoveList/>
     <toasts.ToastList/>
   </main>
+}
+
+// This is there even on an empty rink, so that the rink doesn't move when a stroke is finished.
+view PlayButton() {
+  <button class="play" disabled={show.current is none} on.click={show.play_or_pause()}>
+    if show.is_playing {
+      "Pause"
+    } else if show.is_over and show.current is not none {
+      "Skate again"
+    } else {
+      "Skate on"
+    }
+  </button>
 }

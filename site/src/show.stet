@@ -35,6 +35,11 @@ fn replay() {
   @is_playing = @current is not none
 }
 
+// Once she has finished, this starts her again from the beginning.
+pub fn play_or_pause() {
+  if @is_over { replay() } else { @is_playing = not @is_playing }
+}
+
 pub fn go_to_move(position: Int) {
   mark = @current?.marks.get(position) else return
   @distance = mark.start

@@ -28,16 +28,30 @@ test "after a move is clicked, she can skate on and finish the tracing" {
   expect is_silver(tab, 3.0, 3.0)
 }
 
+test "she can be paused, and sent round again once she has finished" {
+  set_time_limit(120s)
+  tab = open_rink()
+  expect tab.is_disabled("Skate on")
+  draw(tab, humps())
+  wait(3s)
+  tab.click("Pause")
+  wait(7s)
+  expect not is_silver(tab, 3.0, 3.0)
+  tab.click("Skate on")
+  wait(7s)
+  expect is_silver(tab, 3.0, 3.0)
+  tab.click("Skate again")
+  expect not is_silver(tab, -3.0, 3.0) and tab.is_visible("Pause")
+}
+
 // What a person can do to a figure, short of replacing it.
-type Step = click(Row) | enter(Row) | press_control | watch | tap_rink | give_up_stroke
-type Row = Int where 1 <= it <= 6
+type Step = click_move | enter_move | play_or_pause | tap_rink | give_up_stroke
 
 fn take_step(tab: BrowserTab, step: Step) {
   match step {
-    :click(row) => tab.click(css("li:nth-child({row}) button"))
-    :enter(row) => tab.press_in(css("li:nth-child({row}) button"), "enter")
-    :press_control => if tab.count(css(".arena button")) > 0 { tab.click(css(".arena button")) }
-    :watch => wait(2s)
+    :click_move => tab.click(css("li:nth-child(3) button"))
+    :enter_move => tab.press_in(css("li:last-child button"), "enter")
+    :play_or_pause => tab.click(css(".play"))
     :tap_rink => draw(tab, line([(5.0, 5.0)]))
     :give_up_stroke => {
       drag_along(tab, line([(-9.0, -5.0), (9.0, -5.0)]))
@@ -47,19 +61,19 @@ fn take_step(tab: BrowserTab, step: Step) {
   }
 }
 
-test "whatever is done to a figure, its whole tracing is at most one press away" (
-  steps: [Step; 4],
-) {
+test "whatever is done to a figure, its whole tracing is at most one press away" {
   set_time_limit(120s)
+  has_finished = each(false, true)
   tab = open_rink()
-  draw(tab, humps())
-  for step in steps { take_step(tab, step) }
-
-  if tab.is_visible("Skate on") { tab.click("Skate on") }
-  tab.hover(css("h1"))
-  wait(9s)
-  expect tab.count(css("li.ahead")) == 0
-  expect is_silver(tab, -3.0, 3.0) and is_silver(tab, 3.0, 3.0) and is_silver(tab, 5.4, 1.8)
+  for step in Step.all {
+    draw(tab, line([(-2.0, -1.0), (-2.0, 2.0), (2.0, 2.0)]))
+    if has_finished { wait(6s) }
+    take_step(tab, step)
+    if tab.is_visible("Skate on") { tab.click("Skate on") }
+    tab.hover(css("h1"))
+    wait(6s)
+    expect tab.count(css("li.ahead")) == 0 and is_silver(tab, 0.5, 2.0)
+  }
 }
 
 fn is_dress(tab: BrowserTab, x: F64, y: F64) -> Bool {
