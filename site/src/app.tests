@@ -92,3 +92,21 @@ test "on a phone the list keeps up with her, and the rink stays where it is" {
   expect list.y <= row.y and row.y + row.height <= list.y + list.height
   expect tab.bounding_box(css("canvas")).y == top
 }
+
+test "on a phone a long list can be swiped back to its first move" {
+  set_time_limit(120s)
+  tab = open_phone(390, 900)
+  skate_name(tab, "mum")
+  wait(40s)
+  tab.tap("Pause")
+  expect tab.bounding_box(css("li:first-child")).y < tab.bounding_box(css("ol")).y - 250.0
+  for _ in 0..5 {
+    tab.finger_down(css("ol"), 100.0, 20.0)
+    tab.finger_move(css("ol"), 100.0, 220.0)
+    tab.finger_up()
+  }
+
+  expect tab.bounding_box(css("li:first-child")).y >= tab.bounding_box(css("ol")).y
+  tab.tap(css("li:first-child button"))
+  expect current_title(tab).starts_with("Push") and tab.count(css("li:not(.ahead)")) == 1
+}
