@@ -1,4 +1,4 @@
-import test_tabs { css, wait }
+import test_tabs { BrowserTab, becomes_true, css, wait }
 import ./figure
 import ./gestures { current_title, draw, is_gold, is_silver, open_rink }
 import ./lettering
@@ -81,4 +81,44 @@ test "a long list scrolls to keep up with her" {
   (list, row) = (tab.bounding_box(css("ol")), tab.bounding_box(css("[aria-current]")))
   expect tab.bounding_box(css("li:first-child")).y < list.y
   expect list.y <= row.y and row.y + row.height <= list.y + list.height
+}
+
+fn scrolled(tab: BrowserTab) -> F64 {
+  tab.bounding_box(css("ol")).y - tab.bounding_box(css("li:first-child")).y
+}
+
+// The ways to visit the list without choosing a move.
+type Visit = mouse | finger | keyboard
+
+test "while she stands still, the list stays where the person has put it" {
+  set_time_limit(120s)
+  (visit, has_finished) = (each(Visit.all), each(false, true))
+  tab = open_rink()
+  tab.type("A name to skate", "mum")
+  tab.press("enter")
+  tab.click(css("li:last-child button"))
+  if has_finished {
+    tab.click("Skate on")
+    expect becomes_true(20s, () => tab.is_visible("Skate again"))
+  }
+
+  before = scrolled(tab)
+  tab.scroll_by(css("ol"), 0.0, -300.0)
+  wait(1s)
+  chosen = scrolled(tab)
+  expect chosen < before - 200.0
+
+  match visit {
+    :mouse => tab.hover(css("li:nth-child(12) button"))
+    :finger => {
+      tab.finger_down(css("li:nth-child(12) button"), 20.0, 20.0)
+      tab.cancel_touch()
+    }
+    :keyboard => tab.focus(css("li:nth-child(12) button"))
+  }
+
+  tab.hover(css("h1"))
+  tab.focus("A name to skate")
+  wait(1s)
+  expect scrolled(tab) == chosen
 }
