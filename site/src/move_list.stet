@@ -23,9 +23,10 @@ pub view MoveList() {
 view Rows(shown: Figure) {
   // This scrolls only the list, since on a phone that's below the rink that the person is watching.
   task keep_current_in_sight {
-    run while show.pointed_move is none
     restart on show.current_move
 
+    // Every swipe points at a row and then leaves it, so leaving one mustn't scroll the list.
+    if show.pointed_move is not none { return }
     await next_draw()
     list = document.element("ol#moves")
     row = list.children.get(show.current_move)?.as<HTMLElement>() else return
