@@ -73,6 +73,15 @@ test "pointing at a move lights its mark, and clicking it takes her there" {
   expect is_silver(tab, -3.0, 3.0) and not is_silver(tab, 3.0, 3.0)
 }
 
+test "tabbing to a move lights its mark, and leaves the tracing whole" {
+  set_time_limit(120s)
+  tab = open_rink()
+  draw(tab, humps())
+  wait(10s)
+  tab.press_in(css("li:first-child button"), "tab")
+  expect is_gold(tab, -3.0, 3.0) and is_silver(tab, 3.0, 3.0)
+}
+
 test "a long list scrolls to keep up with her" {
   tab = open_rink()
   tab.type("A name to skate", "mum")
