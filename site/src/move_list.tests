@@ -2,7 +2,7 @@ import test_tabs { BrowserTab, becomes_true, css, wait }
 import ./figure
 import ./gestures { current_title, draw, is_gold, is_silver, open_rink }
 import ./lettering
-import ./shapes { humps }
+import ./shapes { humps, line }
 
 with test_tabs
 
@@ -130,4 +130,29 @@ test "while she stands still, the list stays where the person has put it" {
   tab.focus("A name to skate")
   wait(1s)
   expect scrolled(tab) == chosen
+}
+
+fn reach(tab: BrowserTab, target: Str, by_mouse: Bool) {
+  if by_mouse { tab.hover(target) } else { tab.focus(target) }
+}
+
+// The first edge runs along the line's first side, and there are more moves than the list can show.
+fn draw_comb(tab: BrowserTab) {
+  teeth = List.filled_by(12, i => (F64(i) / 2.0, F64(i % 2) * -3.0))
+  draw(tab, line([(-4.0, 0.0)]) + line(teeth))
+}
+
+test "by mouse or by keyboard, a row that's reached stays lit and in place until it's left" {
+  set_time_limit(120s)
+  by_mouse = each(true, false)
+  tab = open_rink()
+  draw_comb(tab)
+  reach(tab, css("li:nth-child(2) button"), by_mouse)
+  before = scrolled(tab)
+  wait(16s)
+  expect scrolled(tab) == before and is_gold(tab, -3.0, 0.0)
+
+  reach(tab, "A name to skate", by_mouse)
+  expect not is_gold(tab, -3.0, 0.0)
+  expect becomes_true(5s, () => scrolled(tab) > before + 100.0)
 }
