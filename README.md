@@ -1,6 +1,6 @@
 # Written by a Skater
 
-Draw a signature on the rink in one stroke, or type a name. The page refits it as circular arcs and turns, and a skater performs it, leaving a silver tracing and a list of her moves. Point at a move to light its mark, or click it to take her there. The button under the rink pauses her, sends her on, or starts her again. Escape gives up a stroke.
+Draw a signature on the rink in one stroke, or type a name. The page refits it as circular arcs and turns, and a skater performs it, leaving a silver tracing and a list of her moves. Point at a move or tab to it to light its mark, or click it to take her there. The button under the rink pauses her, sends her on, or starts her again. Escape gives up a stroke.
 
 It's written in Stet, whose pages are experimental. It has been tried only in Chromium.
 

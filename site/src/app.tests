@@ -1,7 +1,8 @@
 // The layout on a phone, upright and on its side.
 import test_tabs { BrowserTab, css, open_blank_tab, role, wait }
-import ./gestures { current_title, is_silver, pixel_of, summary }
+import ./gestures { current_title, is_gold, is_silver, pixel_of, summary }
 import ./shapes { line }
+import ./vector { Vector }
 
 with test_tabs
 
@@ -54,16 +55,8 @@ test "the page fits a phone, with an empty list, a refusal or a long list" {
   expect tab.bounding_boxes(css("li button")).all(row => row.height >= 40.0)
 }
 
-// A groove is thinner than one of a phone's pixels, so this looks between them too.
-fn has_groove(tab: BrowserTab, x: F64, y: F64) -> Bool {
-  [0.0, 0.03, 0.06, 0.09].any(nudge => is_silver(tab, x, y + nudge))
-}
-
-test "a finger draws on a phone's rink without scrolling the page, and can tap a move" {
-  set_time_limit(120s)
-  tab = open_phone(320, 568)
-  top = tab.bounding_box(css("canvas")).y
-  for i, place in line([(-4.0, -6.0), (-4.0, 4.0), (4.0, 4.0)]) {
+fn slide_along(tab: BrowserTab, places: [Vector]) {
+  for i, place in places {
     pixel = pixel_of(tab, place)
     if i == 0 {
       tab.finger_down(css("canvas"), pixel.x, pixel.y)
@@ -73,6 +66,18 @@ test "a finger draws on a phone's rink without scrolling the page, and can tap a
   }
 
   tab.finger_up()
+}
+
+// A groove is thinner than one of a phone's pixels, so this looks between them too.
+fn has_groove(tab: BrowserTab, x: F64, y: F64) -> Bool {
+  [0.0, 0.03, 0.06, 0.09].any(nudge => is_silver(tab, x, y + nudge))
+}
+
+test "a finger draws on a phone's rink without scrolling the page, and can tap a move" {
+  set_time_limit(120s)
+  tab = open_phone(320, 568)
+  top = tab.bounding_box(css("canvas")).y
+  slide_along(tab, line([(-4.0, -6.0), (-4.0, 4.0), (4.0, 4.0)]))
   expect summary(tab).starts_with("18 m") and summary(tab).contains(" 1 turn ")
   wait(10s)
   expect tab.bounding_box(css("canvas")).y == top
@@ -109,4 +114,14 @@ test "on a phone a long list can be swiped back to its first move" {
   expect tab.bounding_box(css("li:first-child")).y >= tab.bounding_box(css("ol")).y
   tab.tap(css("li:first-child button"))
   expect current_title(tab).starts_with("Push") and tab.count(css("li:not(.ahead)")) == 1
+}
+
+test "a move that was tapped isn't lit in the next figure" {
+  set_time_limit(120s)
+  tab = open_phone(800, 900)
+  skate_name(tab, "mum")
+  tab.tap(css("li:nth-child(2) button"))
+  slide_along(tab, line([(-4.0, 4.0), (4.0, 4.0)]))
+  wait(10s)
+  expect has_groove(tab, -3.0, 4.0) and not is_gold(tab, -3.0, 4.0)
 }

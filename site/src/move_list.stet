@@ -43,6 +43,8 @@ view Rows(shown: Figure) {
           aria-current={if i == show.current_move { "step" }}
           on.click={show.go_to_move(i)}
           on.pointerenter={show.point_at_move(i)}
+          on.focus={show.point_at_move(i)}
+          on.blur={show.point_at_move(none)}
         >
           <span class="place" style.color={numbers.color_of(mark.move.action)}>"{i + 1}"</span>
           <span>

@@ -9,7 +9,7 @@ pub var ice = Ice.worn
 pub var distance = 0.0
 pub var is_playing = false
 
-// The move in the list that the pointer is on.
+// The move in the list that the pointer or the focus is on.
 pub var pointed_move: Int? = none
 
 pub live current = compose(@drawn, @ice)
@@ -27,6 +27,9 @@ pub live is_over = @distance >= (@current?.track.length else 0.0)
 
 pub fn perform(take line: Stroke) {
   @drawn = line
+
+  // A row that was tapped keeps the focus while a finger draws.
+  @pointed_move = none
   replay()
 }
 
