@@ -19,3 +19,5 @@ test "a name that can't be written is refused" {
   expect write("Bartholomew") fails Refusal.too_long
   expect write("R2") fails Refusal.unknown('2')
 }
+
+test "a name of ten letters may have a space in it" { expect write("Anna Karina") succeeds }
