@@ -21,3 +21,18 @@ test "a name that can't be written is refused" {
 }
 
 test "a name of ten letters may have a space in it" { expect write("Anna Karina") succeeds }
+
+type Letter = u8 where 'a' <= it <= 'z'
+type Spaces = Int where 0 <= it <= 3
+
+test "a name is written if it has one to ten letters, however it's spaced" (
+  parts: [(Letter, Spaces); 12],
+) {
+  count = each(0..=12)
+  name = parts[..count].map(((letter, spaces)) => "{Char(letter)}" + " ".repeat(spaces)).join("")
+  match count {
+    0 => expect write(name) fails Refusal.empty
+    1..=10 => expect write(name).points.all(point => point.x.abs() <= 13.0 and point.y.abs() <= 7.5)
+    else => expect write(name) fails Refusal.too_long
+  }
+}
