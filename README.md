@@ -33,6 +33,6 @@ The fit is a search, so its limits hold for the lines that were tried: scribbles
 - She changes feet at each push, and makes every turn on one foot. She stays on that foot for at least half a meter past the point, or at least halfway to the next sharp point or the end, if that's less than a meter on.
 - She may push again within a few centimeters of there, and then at least every 1.5 meters until the next turn. Once she has pushed off, she never drops below 2 m/s. So if she hasn't the speed to get through a turn and out of it, she pushes before it. She makes no push that could wait for the next place where she may push.
 - The performance lingers over turns, and she's drawn larger than life.
-- A stroke is 1.5 to 400 meters long, and one that would be longer is ended there. A typed name has up to ten letters, from A to Z.
+- A stroke is 1.5 to 400 meters long, and one that would be longer is ended there. A typed name has up to ten letters, from A to Z, and may have spaces too.
 
 Of Stet's parts, the page uses the look and toasts. It leaves extra/data_table, since the moves are a plain list in a fixed order, and extra/zoomable, since a drag on the rink draws.

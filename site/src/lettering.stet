@@ -20,13 +20,14 @@ pub type Refusal = empty | too_long | unknown(Char)
 data Waypoint { place: Vector, is_sharp: Bool = false }
 
 pub fn write(name: Str) -> Stroke {
-  letters = unicode.lower(unicode.trim(name))
-  if letters.is_empty() { fail Refusal.empty }
-  if letters.char_count() > most_letters { fail Refusal.too_long }
+  lowered = unicode.lower(unicode.trim(name))
+  words = lowered.words().list()
+  if words.is_empty() { fail Refusal.empty }
+  if words.sum(word => word.char_count()) > most_letters { fail Refusal.too_long }
 
   var path: List<Waypoint> = []
   append(edit path, "-5,1 0,0")
-  for letter in letters.chars {
+  for letter in words.join(" ").chars {
     append(
       edit path,
       if letter == ' ' {

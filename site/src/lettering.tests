@@ -36,3 +36,7 @@ test "a name is written if it has one to ten letters, however it's spaced" (
     else => expect write(name) fails Refusal.too_long
   }
 }
+
+test "several spaces take no more room than one" {
+  expect write("a    b") == write("a b") and write("a b") != write("ab")
+}
