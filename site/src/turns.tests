@@ -221,6 +221,11 @@ test "a pointed arch is a bracket" {
   ]
 }
 
+test "a right angle between two small humps is a three turn" {
+  (left, point, right) = (Vector { x: -1.4 }, Vector {}, Vector { x: 1.4 })
+  expect is_one_three_turn(clockwise(left, point, 1.0) + clockwise(point, right, 1.0))
+}
+
 fn rotated(line: [Vector], angle: F64) -> List<Vector> {
   line.map(point => Vector.toward(point.angle() + angle) * point.length())
 }
