@@ -262,6 +262,33 @@ test "a point is named by its bends, and by how the half meter on each side of i
   expect turns(skated(entry + exit)) == ["{name} to backward"]
 }
 
+// The line swings by `degrees` at its very tip, between two arcs of any bend and size.
+fn curved_corner(seed: u16, degrees: F64) -> List<Vector> {
+  var rng = random.new(seed)
+  arrival = tau * rng.float()
+  swing = (if rng.chance(0.5) { degrees } else { -degrees }).to_radians()
+  sides = [arrival + tau / 2.0, arrival + swing].map(heading => {
+    bend = if rng.chance(0.5) { Side.left } else { Side.right }
+    radius = arc.Radius(1.0 / (0.01 + 0.99 * rng.float()))
+    points_on(Arc { start: Vector {}, heading, bend, radius, length: 3.0 + rng.float() })
+  })
+
+  sides[0].reversed() + sides[1]
+}
+
+fn expect_turn_if_sharp(seed: u16, degrees: F64) {
+  track = skated(curved_corner(seed, degrees)).track
+  expect track.pivots.size == (if degrees >= 90.0 { 1 } else { 0 })
+  expect track.pivots.all(pivot => motion.pose_at(track, pivot.at).position.length() < 0.3)
+}
+
+test "a right angle or more is a turn, and a slight kink isn't, however its sides curve" (
+  seed: u16,
+) {
+  set_time_limit(120s)
+  expect_turn_if_sharp(seed, each(40.0, 90.0, 105.0, 150.0))
+}
+
 fn expect_three_turn(seed: u16) {
   var rng = random.new(seed)
   upright = humps(radius: 1.0 + 3.0 * rng.float())
