@@ -25,7 +25,7 @@ The fit is a search, so its limits hold for the lines that were tried: scribbles
 
 ## Choices
 
-- A point is sharp if the line swings by about 65° or more at its tip, or makes a hairpin. One that's less than half a meter from an end, or from the last sharp point, may be smoothed over. If the line doubles back there, the tracing cuts across the spur.
+- A point is sharp if the line swings by about 65° or more over the 0.4 m on each side of it, mostly at its tip, or makes a hairpin. If both sides curve against the point for 1.3 m, as two humps do, that's allowed for. So between arcs with a radius of a meter or more, a right angle is a turn and 40° isn't, and an angle between those may be. A tip that the pointer cuts across counts for a little less. A point that's less than half a meter from an end, or from the last sharp point, may be smoothed over. If the line doubles back there, the tracing cuts across the spur.
 - An arc's radius is from 5 cm to 200 meters.
 - A turn that keeps its bend is a three turn if its point faces into the curve that she arrives on, and a bracket if it faces out. One that changes its bend is a rocker if it faces in, and a counter if it faces out.
 - Which way a point faces is judged by the half meter of drawn line on each side of it. Where those two sides lie within 20° of each other, the line can't settle it, and the point is taken to face in. So there a turn that keeps its bend is a three turn, and one that changes its bend is a rocker.

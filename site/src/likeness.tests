@@ -59,7 +59,9 @@ test "and of a pointer that jumps about" (jumps: [(i8, i8); 12]) {
 
 test "and of each letter, large or small" {
   set_time_limit(120s)
-  expect_likeness(lettering.write(each("Emma", "abcdefghi", "jklmnopqr", "stuvwxyz", "m ".repeat(10))))
+  expect_likeness(
+    lettering.write(each("Emma", "abcdefghi", "jklmnopqr", "stuvwxyz", "m ".repeat(10)))
+  )
 }
 
 // Each of these once made a loop more than a meter off the stroke.

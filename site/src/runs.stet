@@ -80,8 +80,12 @@ fn sharp_points(points: [Vector]) -> List<Int> {
   swings = List.filled_by(points.size, i => pointedness(points, i))
   var found = List<Int>()
   for i, swing in swings {
-    if swing < sharp_angle or i - (found.last() else 0) <= reach { continue }
-    if swings[i - 2..i + 3].all(other => other <= swing) { found.push(i) }
+    if swing == 0.0 or i - (found.last() else 0) <= reach { continue }
+    if swing + hidden_swing(points, i) < sharp_angle { continue }
+
+    // A point that's sharp only by what's hidden mustn't take the place of a plain one.
+    rivals = if swing < sharp_angle { reach } else { 2 }
+    if swings[i - rivals..=i + rivals].all(other => other <= swing) { found.push(i) }
   }
 
   found
@@ -90,14 +94,30 @@ fn sharp_points(points: [Vector]) -> List<Int> {
 // How far the line swings at this point, or zero if it's only part of a round bend.
 fn pointedness(points: [Vector], i: Int) -> F64 {
   if i < reach or i + reach >= points.size { return 0.0 }
-  swing = swing_at(points, i, reach)
-  is_round = swing < hairpin_angle and swing_at(points, i, reach / 2) < tip_share * swing
+  swing = swing_at(points, i, reach).abs()
+  is_round = swing < hairpin_angle and swing_at(points, i, reach / 2).abs() < tip_share * swing
   if is_round { 0.0 } else { swing }
 }
 
+// Sides that curve against a point, as two humps do, take their own swing off the one that's
+// measured there. This gives back only the least of it, since a shaky line curves every way.
+fn hidden_swing(points: [Vector], i: Int) -> F64 {
+  // The tip may lie between two points, so the step on each side of this one is left out.
+  (near, far) = (reach + 1, 2 * reach + 1)
+  if i < far + reach or i + far + reach >= points.size { return 0.0 }
+  against = if swing_at(points, i, reach) > 0.0 { -1.0 } else { 1.0 }
+  var least = F64.infinity()
+  for away in [-far, -near, near, far] {
+    least = min(least, against * swing_at(points, i + away, reach))
+  }
+
+  max(least, 0.0)
+}
+
+// This is positive to the left.
 fn swing_at(points: [Vector], i: Int, span: Int) -> F64 {
   (before, after) = (points[i] - points[i - span], points[i + span] - points[i])
-  turn_between(before.angle(), after.angle()).abs()
+  turn_between(before.angle(), after.angle())
 }
 
 // Takes out the shake of a hand, and leaves both ends where they are.

@@ -1,3 +1,4 @@
+import math { tau }
 import ./shapes { circle, humps, line }
 
 test "a circle has no sharp point" { expect split(circle(each(0.5, 2.0, 8.0))).size == 1 }
@@ -34,6 +35,17 @@ test "a dot has no runs" {
 test "a tight bend isn't sharp if it's round" {
   bend = circle(0.28)[..46]
   expect split([Vector { x: 0.28, y: -3.0 }] + bend + [Vector { x: -0.28, y: -3.0 }]).size == 1
+}
+
+// Its crests swing by less than 65°, and each has a bend the other way on both sides of it.
+test "a ripple has no sharp point, whatever its wavelength" {
+  (wavelength, height) = (F64(each(6..=30)) / 10.0, each(0.05, 0.1))
+  ripple = List.filled_by(200, i => {
+    x = 0.03 * F64(i)
+    Vector { x, y: height * (tau * x / wavelength).sin() }
+  })
+
+  expect split(ripple).size == 1
 }
 
 test "a spur at either end of a run is cut across, and the ends stay where they are" {

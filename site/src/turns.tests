@@ -289,6 +289,10 @@ test "a right angle or more is a turn, and a slight kink isn't, however its side
   expect_turn_if_sharp(seed, each(40.0, 90.0, 105.0, 150.0))
 }
 
+test "even if its tip lies halfway between two of the line's points" {
+  expect_turn_if_sharp(each(17010, 42020, 55087, 58349, 65370), 90.0)
+}
+
 fn expect_three_turn(seed: u16) {
   var rng = random.new(seed)
   upright = humps(radius: 1.0 + 3.0 * rng.float())
