@@ -7,7 +7,7 @@ import ./edge { Side }
 import ./figure { Figure, compose }
 import ./lettering
 import ./motion
-import ./shapes { humps, jumping, scribble, tight_zigzag }
+import ./shapes { humps, jerks, jumping, scribble, tight_zigzag }
 import ./speed { Ice }
 import ./stroke { Stroke }
 import ./track { Track }
@@ -155,15 +155,23 @@ test "she turns at each sharp corner that's drawn, in order, and at no gentle on
   expect_turns_at_sharp_corners(seed)
 }
 
-test "she changes her bend nowhere near a turn's point" (seed: u16) {
-  set_time_limit(120s)
-  track = skated(scribble(seed).points).track
+fn expect_steady_bends(line: [Vector]) {
+  track = skated(line).track
   strides = track.routine.strides
   for i in 1..strides.size {
     (before, after) = (strides[i - 1].leg, strides[i].leg)
     if before.corner is not none or before.arc.bend == after.arc.bend { continue }
     expect track.pivots.all(pivot => (pivot.at - track.starts[i]).abs() >= 0.35)
   }
+}
+
+test "she changes her bend nowhere near a turn's point" (seed: u16) {
+  set_time_limit(120s)
+  expect_steady_bends(scribble(seed).points)
+}
+
+test "even where the line curls up just before the point" {
+  expect_steady_bends(jerks(each(546, 6013, 11305, 40086, 55585)).points)
 }
 
 fn is_one_three_turn(line: [Vector]) -> Bool { turns(skated(line)) == ["Three turn to backward"] }
