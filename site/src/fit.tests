@@ -1,4 +1,5 @@
 import math { tau }
+import random
 import ./runs
 import ./shapes { circle, line, scribble }
 
@@ -64,4 +65,32 @@ test "a run that begins with a small hook backward is still followed" {
   arcs = arcs_along(runs.split(line([(0.3, 0.0), (0.0, 0.0), (4.0, 0.0)]))[0])
   expect arcs.sum(one => one.length) < 4.5
   expect arcs[arcs.size - 1].end().distance(Vector { x: 4.0 }) < 0.1
+}
+
+// A run that comes in along a line, and then circles on the spot for up to a meter and a half.
+fn curling_run(seed: u16) -> List<Vector> {
+  var rng = random.new(seed), heading = 0.0, points: List<Vector> = [Vector {}]
+  (swerve, curl) = (0.1 * rng.normal(), 0.5 + 2.5 * rng.float())
+  for i in 0..20 + rng.below(11) {
+    heading += if i < 15 { swerve } else { curl }
+    points.push(points[i] + Vector.toward(heading) * spacing)
+  }
+
+  points
+}
+
+// The meters from the start of these arcs to their first change of bend.
+fn first_change(arcs: [Arc]) -> F64? {
+  change = try arcs.find_where(one => one.bend != arcs[0].bend)
+  arcs[..change].sum(one => one.length)
+}
+
+test "the arcs keep their bend beside a sharp point, however long the line lingers there" (
+  seed: u16,
+) {
+  set_time_limit(120s)
+  run = curling_run(seed)
+  into = arcs_along(run, ends_sharp: true).reversed()
+  out_of = arcs_along(run.reversed(), starts_sharp: true)
+  for arcs in [into, out_of] { expect (first_change(arcs) else 0.35) >= 0.35 }
 }
