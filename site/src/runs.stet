@@ -16,6 +16,9 @@ const sharp_angle = 1.15
 const tip_share = 0.78
 const hairpin_angle = 1.9
 
+// Along a drawn arc, the swing may vary by this many radians.
+const shake_angle = 0.15
+
 const smoothing_passes = 4
 
 // A run has a spur if, after one of these numbers of steps, it's less than `spur_share` of that way
@@ -100,18 +103,28 @@ fn pointedness(points: [Vector], i: Int) -> F64 {
 }
 
 // Sides that curve against a point, as two humps do, take their own swing off the one that's
-// measured there. This gives back only the least of it, since a shaky line curves every way.
+// measured there. This gives back only the lesser side's, since a shaky line curves every way.
 fn hidden_swing(points: [Vector], i: Int) -> F64 {
-  // The tip may lie between two points, so the step on each side of this one is left out.
-  (near, far) = (reach + 1, 2 * reach + 1)
-  if i < far + reach or i + far + reach >= points.size { return 0.0 }
+  if i <= 3 * reach or i + 3 * reach + 1 >= points.size { return 0.0 }
   against = if swing_at(points, i, reach) > 0.0 { -1.0 } else { 1.0 }
-  var least = F64.infinity()
-  for away in [-far, -near, near, far] {
-    least = min(least, against * swing_at(points, i + away, reach))
+
+  // The tip may lie between two points, so the step on each side of this one is left out.
+  before = steady_swing(points, i - 2 * reach - 1, against)
+  after = steady_swing(points, i + reach + 1, against)
+  max(min(before, after), 0.0)
+}
+
+// How far the line swings to the side of `sign` all along the `reach` steps after `from`. An arc
+// swings evenly and another corner doesn't, so unevenness is taken off, beyond a hand's shake.
+fn steady_swing(points: [Vector], from: Int, sign: F64) -> F64 {
+  var least = F64.infinity(), most = F64.min_value()
+  for i in from..=from + reach {
+    swing = sign * swing_at(points, i, reach)
+    least = min(least, swing)
+    most = max(most, swing)
   }
 
-  max(least, 0.0)
+  least - max(most - least - shake_angle, 0.0)
 }
 
 // This is positive to the left.

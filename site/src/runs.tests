@@ -48,6 +48,13 @@ test "a ripple has no sharp point, whatever its wavelength" {
   expect split(ripple).size == 1
 }
 
+test "nor has a gentle zigzag, however close its corners are" {
+  (length, degrees) = (F64(each(8..=24)) / 20.0, each(30.0, 45.0, 55.0))
+  step = Vector.toward(degrees.to_radians() / 2.0) * length
+  zigzag = List.filled_by(12, i => Vector { x: step.x * F64(i), y: step.y * F64(i % 2) })
+  expect split(zigzag).size == 1
+}
+
 test "a spur at either end of a run is cut across, and the ends stay where they are" {
   spurred = resampled(line([(0.0, 0.0), (-0.3, 0.0), (4.0, 0.0), (3.8, 0.0)]))
   run = without_spurs(spurred)

@@ -155,6 +155,10 @@ test "she turns at each sharp corner that's drawn, in order, and at no gentle on
   expect_turns_at_sharp_corners(seed)
 }
 
+test "nor at a gentle one between two that swing the other way" {
+  expect_turns_at_sharp_corners(31426)
+}
+
 fn expect_steady_bends(line: [Vector]) {
   track = skated(line).track
   strides = track.routine.strides
