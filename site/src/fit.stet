@@ -20,6 +20,10 @@ const excess_price = 10_000.0
 // A turn is named by the bends on its two sides, so no wiggle at its tip should change them.
 const tip_bend_change_price = 1_000_000.0
 
+// Arcs that cut across a curl are shorter than the line, so they hold their bend for this many
+// meters of their own too.
+const shortest_tip_bend = 0.35
+
 // A run's last step is a hook if it's this many radians off the half meter that leads to it.
 const hook_angle = 0.5
 
@@ -39,8 +43,9 @@ pub const shortest_arc = 0.1
 const lanes = 5
 const lane_width = 0.1
 
-// The last arc of a chain. `parent` is the slot that holds the rest.
-type Link { arc: Arc, cost: F64, parent: Int? }
+// The last arc of a chain. `parent` is the slot that holds the rest. The chain is `length`
+// meters long, and its bend last changed after `last_change` of them.
+type Link { arc: Arc, cost: F64, parent: Int?, length: F64, last_change: F64? }
   claim has_fair_length(@arc)
 
 pub spec fn has_fair_length(one: Arc) -> Bool { 0.1 <= one.length <= 9.0 }
@@ -119,9 +124,17 @@ fn Search.offer(edit self, from: Int, to: Int, candidate: Arc, stray: F64, paren
   skew = turn_between(@tangents[to], candidate.end_heading())
   var cost = arc_price + skew_price * skew * skew
   cost += stray_price * stray * stray * max(candidate.length, 1.0)
+  var length = candidate.length, last_change: F64? = none
   if @link_in(parent) is some(before) {
+    is_change = before.arc.bend != candidate.bend
     change = if @is_near_tip(from) { tip_bend_change_price } else { bend_change_price }
-    cost += before.cost + (if before.arc.bend == candidate.bend { 0.0 } else { change })
+    cost += before.cost + (if is_change { change } else { 0.0 })
+    length += before.length
+    last_change = if is_change { some(before.length) } else { before.last_change }
+  }
+
+  if last_change is some(at) and @is_tip_bend_short(to, at, length - at) {
+    cost += tip_bend_change_price
   }
 
   lane = (skew / lane_width + F64(lanes) / 2.0).to_int_clamped(0, lanes - 1)
@@ -131,10 +144,18 @@ fn Search.offer(edit self, from: Int, to: Int, candidate: Arc, stray: F64, paren
   // Looking at every point is slow, so it's left for an arc that may win.
   if cost >= to_beat { return }
   cost += excess_price * max(worst_stray(candidate, @run[from..to + 1]) - tolerance, 0.0)
-  if cost < to_beat { best = Link { arc: candidate, cost, parent } }
+  if cost < to_beat {
+    best = Link { arc: candidate, cost, parent, length, last_change }
+  }
 }
 
 fn Search.link_in(self, slot: Int?) -> Link? { @slots[try slot] }
+
+// A chain that has reached the point `to` has this many meters before and after a change of bend.
+fn Search.is_tip_bend_short(self, to: Int, before: F64, after: F64) -> Bool {
+  (@starts_sharp and before < shortest_tip_bend)
+    or (@ends_sharp and to == @run.size - 1 and after < shortest_tip_bend)
+}
 
 fn Search.is_near_tip(self, i: Int) -> Bool {
   (@starts_sharp and @is_beside(i, 0)) or (@ends_sharp and @is_beside(i, @run.size - 1))

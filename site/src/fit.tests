@@ -58,7 +58,7 @@ test "they cut across a spur that's smoothed over" { expect_close_fit(each(3027,
 
 test "they follow a flick at the end, and a jog that falls between an arc's probes" {
   set_time_limit(120s)
-  expect_close_fit(each(2814, 5955, 6326, 8618, 13362, 13807))
+  expect_close_fit(each(2814, 5955, 6326, 8618, 13362, 13807, 15010))
 }
 
 test "a run that begins with a small hook backward is still followed" {

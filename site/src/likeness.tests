@@ -85,3 +85,8 @@ test "nor does a jerky line" {
   set_time_limit(120s)
   expect_likeness(jerks(each(6411, 24864, 37606, 51642, 56405)))
 }
+
+test "holding her bend into a point doesn't take her off the line" {
+  set_time_limit(120s)
+  expect_likeness(jerks(each(1530, 12829, 49295, 59536, 63715)))
+}

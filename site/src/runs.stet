@@ -30,7 +30,7 @@ const spur_share = 0.35
 // The meters that a spur may stick out. A deeper one before a sharp point would have been found as
 // a point itself, so at that end it's a small loop, which is kept.
 const deepest_opening_spur = 0.5
-const deepest_closing_spur = 0.25
+const deepest_closing_spur = 0.29
 
 pub fn split(line: [Vector]) -> List<List<Vector>> {
   // One run ends, and the next begins, at each sharp point that's found. There are no other cuts.
