@@ -21,6 +21,17 @@ pub type Routine { pub readonly strides: List<Stride> }
   claim if @strides.last() is some(last) { last.reserve == 0 }
   // She never stalls, and never goes faster than a push can send her.
   claim every stride in @strides { least_energy <= stride.departure() <= pushed_energy }
+  // A push brings her to 4.5 m/s, she pays all of each leg's drag, and she's left with 2 m/s or
+  // more. This is in plain numbers, so that a slip in `departure` or a constant can't change it
+  // too.
+  claim every stride in @strides {
+    brought = if stride.has_push { 20_250 } else { stride.arrival }
+    stride.departure() == brought - stride.drag and stride.departure() >= 4_000
+  }
+  // Nor does she ever push while she could keep to 2 m/s without it.
+  claim every stride in @strides {
+    not stride.has_push or stride.arrival - stride.drag - stride.reserve < 4_000
+  }
   // She starts from rest, facing forward.
   claim if @strides.first() is some(first) { first.arrival == 0 and first.edge.travel == :forward }
   claim every i in 1..@strides.size { follows(@strides[i - 1], @strides[i]) }
