@@ -8,6 +8,14 @@ It's written in Stet, whose pages are experimental. It has been tried only in Ch
     stet test           # runs the tests
     stet prove          # proves the claims
 
+## Questions for the owner
+
+- **Should a signature be kept?** Nothing is saved. A reload loses it, and so does the next name or stroke of 1.5 m or more, with no undo. On a phone, a swipe that was meant to scroll is such a stroke if it begins on the rink. The page could store the last few.
+- **Should she push just before the end?** She keeps to 2 m/s right to the end, so in about 1 name in 14 she pushes in the last 1.5 m, while she's shown easing to a stop. She could coast there instead, below that speed.
+- **Is a tight, round bend a turn?** One with a radius under about 0.2 m counts as a hairpin, so the humps of very small letters get turns. Ten m's have 38 turns, where the letters have 20 points. She could glide round them instead.
+- **Should she start by herself if the device asks for less motion?** She does, and can be paused. The page could show the finished tracing instead.
+- **Should the ice be a choice?** The rules have fresh ice and a pond too, and the camera can zoom, but the page offers only worn ice and the whole rink.
+
 ## The rules
 
 | Rule | Proved | Only tested |
@@ -21,17 +29,18 @@ It's written in Stet, whose pages are experimental. It has been tried only in Ch
 
 The proofs are about calls that return. That none panics is only tested. Two things that they rest on are checked on every call, which panics if one is false: that the fit found arcs for each run, and that her blade is between 4 cm and about 200 m from her arc's center.
 
-The fit is a search, so its limits hold for the lines that were tried: scribbles, jerky lines, a pointer that jumps about, and every letter. The layout is tested at 320 and 390 pixels wide, and on a phone that's on its side.
+The fit is a search, so its limits, and that she holds her bend beside a point, are known only for the lines that were tried: scribbles, jerky lines, a pointer that jumps about, and every letter. The layout is tested at 320 and 390 pixels wide, and on a phone that's on its side.
 
 ## Choices
 
-- A point is sharp if the line swings by about 65° or more over the 0.4 m on each side of it, mostly at its tip, or makes a hairpin. If both sides curve against the point for 1.3 m, as two humps do, that's allowed for. So between arcs with a radius of a meter or more, a right angle is a turn and 40° isn't, and an angle between those may be. A tip that the pointer cuts across counts for a little less. A point that's less than half a meter from an end, or from the last sharp point, may be smoothed over. If the line doubles back there, the tracing cuts across the spur.
+- A point is sharp if the line swings by about 65° or more over the 0.4 m on each side of it, mostly at its tip, or makes a hairpin. If both sides curve against the point for 1.3 m, as two humps do, that's allowed for. So between arcs that long, with a radius of a meter or more, a right angle is a turn and 40° isn't, and an angle between those may be. A tip that the pointer cuts across counts for a little less, so a few such right angles in a hundred are missed. A point that's less than half a meter from an end, or from the last sharp point, may be smoothed over. If the line doubles back there, the tracing cuts across the spur.
 - An arc's radius is from 5 cm to 200 meters.
 - A turn that keeps its bend is a three turn if its point faces into the curve that she arrives on, and a bracket if it faces out. One that changes its bend is a rocker if it faces in, and a counter if it faces out.
 - Which way a point faces is judged by the half meter of drawn line on each side of it. Where those two sides lie within 20° of each other, the line can't settle it, and the point is taken to face in. So there a turn that keeps its bend is a three turn, and one that changes its bend is a rocker.
 - Her arcs don't change their bend within about half a meter of a sharp point, or 0.35 m where they cut across a curl, so a wiggle at its tip doesn't rename the turn.
 - She changes feet at each push, and makes every turn on one foot. She stays on that foot for at least half a meter past the point, or at least halfway to the next sharp point or the end, if that's less than a meter on.
 - She may push again within a few centimeters of there, and then at least every 1.5 meters until the next turn. Once she has pushed off, she never drops below 2 m/s. So if she hasn't the speed to get through a turn and out of it, she pushes before it. She makes no push that could wait for the next place where she may push.
+- The list scrolls to each move as she begins it, unless the pointer or the focus is on a row.
 - The performance lingers over turns, and she's drawn larger than life.
 - A stroke is 1.5 to 400 meters long, and one that would be longer is ended there. A typed name has up to ten letters, from A to Z, and may have spaces too.
 
