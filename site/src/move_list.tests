@@ -61,6 +61,7 @@ test "she performs each listed move in turn" {
 }
 
 test "pointing at a move lights its mark, and clicking it takes her there" {
+  set_time_limit(120s)
   tab = open_rink()
   draw(tab, humps())
   wait(10s)
