@@ -32,6 +32,8 @@ pub type Routine { pub readonly strides: List<Stride> }
   claim every stride in @strides {
     not stride.has_push or stride.arrival - stride.drag - stride.reserve < 4_000
   }
+  // She never pushes in order to stop.
+  claim every i, stride in @strides { not (stride.has_push and could_coast(@strides[i..])) }
   // She starts from rest, facing forward.
   claim if @strides.first() is some(first) { first.arrival == 0 and first.edge.travel == :forward }
   claim every i in 1..@strides.size { follows(@strides[i - 1], @strides[i]) }
@@ -39,6 +41,18 @@ pub type Routine { pub readonly strides: List<Stride> }
   claim every i in 1..@strides.size {
     @strides[i - 1].leg.corner is none or @strides[i].edge.foot == @strides[i - 1].edge.foot
   }
+
+// `rest` is all that's left to skate. That's 2.5 meters or less, it has no turn, and she brings
+// enough to it to pay for all of it and still be moving.
+spec fn could_coast(rest: [Stride]) -> Bool {
+  meters_in(rest) <= 2.5
+    and rest.all(stride => stride.leg.corner is none)
+    and rest[0].arrival > rest.sum(stride => stride.drag)
+}
+
+spec fn meters_in(strides: [Stride]) -> F64 {
+  if strides.is_empty() { 0.0 } else { strides[0].leg.arc.length + meters_in(strides[1..]) }
+}
 
 // Her speed carries over. She switches between forward and backward at each sharp point and nowhere
 // else, and changes feet at each push and nowhere else. Where she may not push she doesn't, and
