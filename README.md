@@ -11,7 +11,6 @@ It's written in Stet, whose pages are experimental. It has been tried only in Ch
 ## Questions for the owner
 
 - **Should a signature be kept?** Nothing is saved. A reload loses it, and so does the next name or stroke of 1.5 m or more, with no undo. On a phone, a swipe that was meant to scroll is such a stroke if it begins on the rink. The page could store the last few.
-- **Should she push just before the end?** She keeps to 2 m/s right to the end, so in about 1 name in 14 she pushes in the last 1.5 m, while she's shown easing to a stop. She could coast there instead, below that speed.
 - **Is a tight, round bend a turn?** One with a radius under about 0.2 m counts as a hairpin, so the humps of very small letters get turns. Ten m's have 38 turns, where the letters have 20 points. She could glide round them instead.
 - **Should she start by herself if the device asks for less motion?** She does, and can be paused. The page could show the finished tracing instead.
 - **Should the ice be a choice?** The rules have fresh ice and a pond too, and the camera can zoom, but the page offers only worn ice and the whole rink.
@@ -25,7 +24,8 @@ It's written in Stet, whose pages are experimental. It has been tried only in Ch
 | The tracing follows the stroke. | | It's never more than 0.3 m from the stroke. It passes within 0.3 m of all of the stroke, except that it may cut off a spur within 0.6 m of a turn or an end. |
 | She leaves each turn on the foot that she entered it on. | She's on the same foot on both sides of the point. The row after a turn is the edge that she leaves it on, so the list never ends with a turn. | How far past the point she stays on that foot. |
 | The list matches the tracing in number and order. | Each move has one mark, in the same order. Each listed move happens, in that order, and no edge, push or turn is left out. A turn has the name that its bends and the way it faces call for. | Where the marks lie, judging which way a point faces, and what the page shows. |
-| She pushes only where speed requires it. | She pushes just where gliding on to the next place where she may push, or to the end, would leave her below 2 m/s. She pays in full for every meter, bend and turn, and ends no leg slower than that. After a sharp point there's a place to push within about 0.6 m and before the next point, and from there one every 1.5 m or less. | That the first such place comes as soon as a turn's exit is over, and the speed that she's shown at along a leg. |
+| She pushes only where speed requires it. | She pushes just where gliding on to the next place where she may push, or to the end, would leave her below 2 m/s, unless she can coast to the end, as the next rule says. She pays in full for every meter, bend and turn, and outside that coast she ends no leg slower than 2 m/s. After a sharp point there's a place to push within about 0.6 m and before the next point, and from there one every 1.5 m or less. | That the first such place comes as soon as a turn's exit is over, and the speed that she's shown at along a leg. |
+| She coasts to her stop, and never stops short. | She makes no push 2.5 m or less from the end if no turn comes after it, and she'd still be moving at the end without it. Only then does she drop below 2 m/s, and from there she stays on the same foot. She's still moving at the end of every leg. | That the performance reaches the end. |
 
 The proofs are about calls that return. That none panics is only tested. Two things that they rest on are checked on every call, which panics if one is false: that the fit found arcs for each run, and that her blade is between 4 cm and about 200 m from her arc's center.
 
@@ -39,7 +39,7 @@ The fit is a search, so its limits, and that she holds her bend beside a point, 
 - Which way a point faces is judged by the half meter of drawn line on each side of it. Where those two sides lie within 20° of each other, the line can't settle it, and the point is taken to face in. So there a turn that keeps its bend is a three turn, and one that changes its bend is a rocker.
 - Her arcs don't change their bend within about half a meter of a sharp point, or 0.35 m where they cut across a curl, so a wiggle at its tip doesn't rename the turn.
 - She changes feet at each push, and makes every turn on one foot. She stays on that foot for at least half a meter past the point, or at least halfway to the next sharp point or the end, if that's less than a meter on.
-- She may push again within a few centimeters of there, and then at least every 1.5 meters until the next turn. Once she has pushed off, she never drops below 2 m/s. So if she hasn't the speed to get through a turn and out of it, she pushes before it. She makes no push that could wait for the next place where she may push.
+- She may push again within a few centimeters of there, and then at least every 1.5 meters until the next turn. Once she has pushed off, she never drops below 2 m/s, except in her closing coast. So if she hasn't the speed to get through a turn and out of it, she pushes before it. She makes no push that could wait for the next place where she may push.
 - The list scrolls to each move as she begins it, unless the pointer or the focus is on a row.
 - The performance lingers over turns, and she's drawn larger than life.
 - A stroke is 1.5 to 400 meters long, and one that would be longer is ended there. A typed name has up to ten letters, from A to Z, and may have spaces too.

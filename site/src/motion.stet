@@ -1,7 +1,7 @@
 // Where the skater is at each moment, and how she holds herself.
 import math { pi }
 import ./edge { Edge }
-import ./routine { Stride }
+import ./routine { Stride, stopping_distance }
 import ./speed
 import ./track { Track }
 import ./vector { Vector }
@@ -12,7 +12,6 @@ const gravity = 9.81
 const turn_reach = 0.45
 const rise_reach = 0.9
 const push_reach = 1.8
-const stopping_distance = 2.5
 
 // Meters sideways for each meter up. It's never zero, so she always leans.
 pub type Slope = F64 where 0.04 <= it <= 0.6

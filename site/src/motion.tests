@@ -55,20 +55,30 @@ fn expect_honest_speed(line: [Vector], ice: Ice) {
   for i, stride in skated.routine.strides {
     if stride.has_push { energy = 4.5 * 4.5 }
     curve = stride.leg.arc
+    may_coast = skated.length - skated.starts[i] <= 2.5
+      and skated.pushes.all(at => at < skated.starts[i])
+      and skated.pivots.all(pivot => pivot.at < skated.starts[i])
     for step in 0..20 {
       along = curve.length * F64(step) / 20.0
       (from, to) = (curve.point_at(along), curve.point_at(along + curve.length / 20.0))
       swing = curve.inward_at(along).distance(curve.inward_at(along + curve.length / 20.0))
       energy -= ice.drag_per_meter / 1000.0 * from.distance(to) + 0.25 * swing
-      expect i == 0 or 2.0 <= pose_at(skated, skated.starts[i] + along).speed <= 4.5
+      shown = pose_at(skated, skated.starts[i] + along).speed
+      expect i == 0 or (0.0 < shown <= 4.5 and (shown >= 2.0 or may_coast))
     }
 
     if stride.leg.corner is not none { energy -= 1.5 }
-    expect pose_at(skated, skated.starts[i] + curve.length).speed.is_near(energy.sqrt(), 0.02)
+    leaving = pose_at(skated, skated.starts[i] + curve.length).speed
+    if leaving >= 2.0 {
+      expect leaving.is_near(energy.sqrt(), 0.02)
+    } else {
+      // A root magnifies rounding near zero, so this allows the energy that 0.02 m/s is at 2 m/s.
+      expect may_coast and leaving > 0.0 and leaving.powi(2).is_near(energy, 0.08)
+    }
   }
 }
 
-test "she's shown at the speed that her path leaves her, which is never below 2 m/s" (
+test "she's shown at the speed that her path leaves her, and below 2 m/s only in a closing coast" (
   seed: u16,
   ice: Ice,
 ) {

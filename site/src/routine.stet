@@ -3,6 +3,9 @@ import ./course { Leg }
 import ./edge { Edge }
 import ./speed { Ice, least_energy, pushed_energy }
 
+// She slows into her closing pose over this many meters, and may coast there.
+pub const stopping_distance = 2.5
+
 // One leg as it's skated. `arrival` is the energy that she brings to it, before any push.
 // `reserve` is what she'll spend after it, before the next place where she may push.
 pub data Stride { leg: Leg, edge: Edge, has_push: Bool, arrival: Int, drag: Int, reserve: Int }
@@ -14,19 +17,22 @@ pub fn Stride.departure(self) -> Int {
 pub type Routine { pub readonly strides: List<Stride> }
   // She's always on an edge that bends the way her arc does.
   claim every stride in @strides { stride.edge.bend() == stride.leg.arc.bend }
-  // She pushes just where gliding on to the next place for a push would leave her too slow.
-  claim every stride in @strides {
-    stride.has_push == (stride.arrival - stride.drag - stride.reserve < least_energy)
+  // She pushes just where gliding on to the next place for a push would leave her too slow, unless
+  // she could coast to the end.
+  claim every i, stride in @strides {
+    is_too_slow = stride.arrival - stride.drag - stride.reserve < least_energy
+    stride.has_push == (is_too_slow and not could_coast(@strides[i..]))
   }
   claim if @strides.last() is some(last) { last.reserve == 0 }
   // She never stalls, and never goes faster than a push can send her.
-  claim every stride in @strides { least_energy <= stride.departure() <= pushed_energy }
+  claim every stride in @strides { 0 < stride.departure() <= pushed_energy }
   // A push brings her to 4.5 m/s, she pays all of each leg's drag, and she's left with 2 m/s or
-  // more. This is in plain numbers, so that a slip in `departure` or a constant can't change it
-  // too.
-  claim every stride in @strides {
+  // more, except in her closing coast. This is in plain numbers, so that a slip in `departure` or a
+  // constant can't change it too.
+  claim every i, stride in @strides {
     brought = if stride.has_push { 20_250 } else { stride.arrival }
-    stride.departure() == brought - stride.drag and stride.departure() >= 4_000
+    stride.departure() == brought - stride.drag
+      and (stride.departure() >= 4_000 or could_coast(@strides[i..]))
   }
   // Nor does she ever push while she could keep to 2 m/s without it.
   claim every stride in @strides {
@@ -34,6 +40,12 @@ pub type Routine { pub readonly strides: List<Stride> }
   }
   // She never pushes in order to stop.
   claim every i, stride in @strides { not (stride.has_push and could_coast(@strides[i..])) }
+  // Once she's below 2 m/s, she stays so, and on the same foot.
+  claim every i in 1..@strides.size {
+    (before, after) = (@strides[i - 1], @strides[i])
+    before.departure() >= 4_000
+      or (after.departure() < 4_000 and after.edge.foot == before.edge.foot)
+  }
   // She starts from rest, facing forward.
   claim if @strides.first() is some(first) { first.arrival == 0 and first.edge.travel == :forward }
   claim every i in 1..@strides.size { follows(@strides[i - 1], @strides[i]) }
@@ -45,13 +57,20 @@ pub type Routine { pub readonly strides: List<Stride> }
 // `rest` is all that's left to skate. That's 2.5 meters or less, it has no turn, and she brings
 // enough to it to pay for all of it and still be moving.
 spec fn could_coast(rest: [Stride]) -> Bool {
-  meters_in(rest) <= 2.5
-    and rest.all(stride => stride.leg.corner is none)
-    and rest[0].arrival > rest.sum(stride => stride.drag)
+  is_closing(rest.map(stride => stride.leg)) and rest[0].arrival > rest.sum(stride => stride.drag)
 }
 
-spec fn meters_in(strides: [Stride]) -> F64 {
-  if strides.is_empty() { 0.0 } else { strides[0].leg.arc.length + meters_in(strides[1..]) }
+// The same, for legs that aren't strides yet.
+spec fn is_coast(rest: [Leg], ice: Ice, energy: Int) -> Bool {
+  is_closing(rest) and energy > rest.sum(leg => speed.drag_of(leg, ice))
+}
+
+spec fn is_closing(rest: [Leg]) -> Bool {
+  meters_in(rest) <= 2.5 and rest.all(leg => leg.corner is none)
+}
+
+spec fn meters_in(legs: [Leg]) -> F64 {
+  if legs.is_empty() { 0.0 } else { legs[0].arc.length + meters_in(legs[1..]) }
 }
 
 // Her speed carries over. She switches between forward and backward at each sharp point and nowhere
@@ -79,11 +98,23 @@ pub fn Routine.new(legs: [Leg], ice: Ice) -> Routine {
   var strides = List<Stride>()
   for i, leg in legs {
     invariant if strides.last() is some(last) { last.reserve == reserves[i - 1] }
+    invariant every j in 1..strides.size { follows(strides[j - 1], strides[j]) }
+    invariant every j, stride in strides {
+      identical(stride.leg, legs[j]) and stride.drag == speed.drag_of(legs[j], ice)
+    }
+
+    invariant every j, stride in strides {
+      coasts = is_coast(legs[j..], ice, stride.arrival)
+      stride.has_push == (stride.arrival - stride.drag - stride.reserve < 4_000 and not coasts)
+        and stride.departure() > 0
+        and (stride.departure() >= 4_000 or coasts)
+    }
 
     reserve = reserves[i]
     drag = speed.drag_of(leg, ice)
     stride = if strides.last() is some(last) {
-      next_stride(last, leg, drag, reserve)
+      proof coast_goes_on(legs[i - 1..], ice, last.arrival)
+      next_stride(last, legs[i..], ice, drag, reserve)
     } else {
       opening(leg, drag, reserve)
     }
@@ -91,7 +122,34 @@ pub fn Routine.new(legs: [Leg], ice: Ice) -> Routine {
     strides.push(stride)
   }
 
+  prove every i, stride in strides {
+    could_coast(strides[i..]) == is_coast(legs[i..], ice, stride.arrival)
+  } by {
+    coasts_alike(strides[i..], legs[i..], ice)
+  }
+
   Routine { strides }
+}
+
+// A leg into a coast, she can still coast the rest.
+proof fn coast_goes_on(rest: [Leg], ice: Ice, energy: Int) {
+  require rest.size > 0 and rest[0].arc.length >= 0.0
+  claim if is_coast(rest, ice, energy) {
+    is_coast(rest[1..], ice, energy - speed.drag_of(rest[0], ice))
+  }
+}
+
+// Strides have the lengths, turns and drags of the legs that they were made from.
+proof fn coasts_alike(strides: [Stride], legs: [Leg], ice: Ice) {
+  require strides.size == legs.size
+  require every i, stride in strides {
+    identical(stride.leg, legs[i]) and stride.drag == speed.drag_of(legs[i], ice)
+  }
+
+  claim identical(strides.map(stride => stride.leg), legs)
+  claim strides.sum(stride => stride.drag) == legs.sum(leg => speed.drag_of(leg, ice))
+
+  if legs.size > 0 { coasts_alike(strides[1..], legs[1..], ice) }
 }
 
 fn reserves_of(legs: [Leg], ice: Ice) -> List<Int> {
@@ -145,9 +203,10 @@ fn opening(leg: Leg, drag: Int, reserve: Int) -> Stride {
   Stride { leg, edge: Edge.round(bend, bend, :forward), has_push: true, arrival: 0, drag, reserve }
 }
 
-fn next_stride(before: Stride, leg: Leg, drag: Int, reserve: Int) -> Stride {
-  arrival = before.departure()
-  has_push = arrival < least_energy + drag + reserve
+// This is for the first leg of `rest`, which is all that's left to skate.
+fn next_stride(before: Stride, rest: [Leg], ice: Ice, drag: Int, reserve: Int) -> Stride {
+  (leg, arrival) = (rest[0], before.departure())
+  has_push = arrival < least_energy + drag + reserve and not can_coast(rest, ice, arrival)
   foot = if has_push { before.edge.foot.other() } else { before.edge.foot }
   travel = if before.leg.corner is none {
     before.edge.travel
@@ -156,4 +215,20 @@ fn next_stride(before: Stride, leg: Leg, drag: Int, reserve: Int) -> Stride {
   }
 
   Stride { leg, edge: Edge.round(leg.arc.bend, foot, travel), has_push, arrival, drag, reserve }
+}
+
+// Whether `rest` is short and free of turns, and `energy` carries her to its end.
+fn can_coast(rest: [Leg], ice: Ice, energy: Int) -> Bool {
+  claim result == is_coast(rest, ice, energy)
+
+  var meters = 0.0
+  for i, leg in reverse rest {
+    invariant identical(meters, meters_in(rest[i..]))
+
+    meters = leg.arc.length + meters
+  }
+
+  meters <= stopping_distance
+    and rest.all(leg => leg.corner is none)
+    and energy > rest.sum(leg => speed.drag_of(leg, ice))
 }

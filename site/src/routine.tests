@@ -19,20 +19,35 @@ test "a push lasts 36 meters on fresh ice, and 8 on a pond" {
 }
 
 test "a push puts her on the other foot's other edge" {
-  strides = Routine(meter_legs(9), :pond).strides
+  strides = Routine(meter_legs(11), :pond).strides
   expect strides[7].edge.code() == "LFO" and strides[8].edge.code() == "RFI"
 }
 
 // On a pond 7.5 meters and a turn leave her 875 to spare, and a quarter of a meter takes 462.
 test "she pushes before a turn if she couldn't skate out of it, and otherwise after its exit" {
   (first, second, expected) = each((0.25, 0.0, [0, 8]), (0.5, 0.0, [0, 6]), (0.25, 0.25, [0, 6]))
-  var legs = meter_legs(10)
+  var legs = meter_legs(12)
   legs[0].arc.length = 1.5
   legs[6].corner = :right
   legs[7].arc.length = first
   legs[7].exit_left = second
   if second > 0.0 { legs[8].arc.length = second }
   expect pushes(Routine(legs, :pond)) == expected
+}
+
+// Eight legs on a pond leave her 5,450, and a push is due. A nearly straight meter takes 1,801.
+test "she coasts for at most 2.5 meters, and only if she'd still be moving at the end" {
+  (length, radius, left, expected) = each(
+    (1.5, 200.0, 948, [0]),
+    (1.501, 200.0, 15_746, [0, 8]),
+    (1.5, 0.3955, 1, [0]),
+    (1.5, 0.395, 14_800, [0, 8]),
+  )
+  var legs = meter_legs(10)
+  legs[8].arc.radius = 200.0
+  legs[9].arc = Arc { ..legs[9].arc, length, radius: arc.Radius(radius) }
+  routine = Routine(legs, :pond)
+  expect pushes(routine) == expected and routine.strides[9].departure() == left
 }
 
 test "she takes one hump forward, and the next backward on the same foot" {
