@@ -1,19 +1,12 @@
 # Written by a Skater
 
-Draw a signature on the rink in one stroke, or type a name. The page refits it as circular arcs and turns, and a skater performs it, leaving a silver tracing and a list of her moves. Point at a move or tab to it to light its mark, or click it to take her there. The button under the rink pauses her, sends her on, or starts her again. Escape gives up a stroke.
+Draw a signature on the rink in one stroke, or type a name. The page refits it as circular arcs and turns, and a skater performs it, leaving a silver tracing and a list of her moves. Point at a move or tab to it to light its mark, or click it to take her there. The button under the rink pauses her, sends her on, or starts her again. “Earlier” and “Later”, beside it, step through the last ten figures. Escape gives up a stroke.
 
 It's written in Stet, whose pages are experimental. It has been tried only in Chromium.
 
     stet run --watch    # serves the page
     stet test           # runs the tests
     stet prove          # proves the claims
-
-## Questions for the owner
-
-- **Should a signature be kept?** Nothing is saved. A reload loses it, and so does the next name or stroke of 1.5 m or more, with no undo. On a phone, a swipe that was meant to scroll is such a stroke if it begins on the rink. The page could store the last few.
-- **Is a tight, round bend a turn?** One with a radius under about 0.2 m counts as a hairpin, so the humps of very small letters get turns. Ten m's have 38 turns, where the letters have 20 points. She could glide round them instead.
-- **Should she start by herself if the device asks for less motion?** She does, and can be paused. The page could show the finished tracing instead.
-- **Should the ice be a choice?** The rules have fresh ice and a pond too, and the camera can zoom, but the page offers only worn ice and the whole rink.
 
 ## The rules
 
@@ -40,8 +33,16 @@ The fit is a search, so its limits, and that she holds her bend beside a point, 
 - Her arcs don't change their bend within about half a meter of a sharp point, or 0.35 m where they cut across a curl, so a wiggle at its tip doesn't rename the turn.
 - She changes feet at each push, and makes every turn on one foot. She stays on that foot for at least half a meter past the point, or at least halfway to the next sharp point or the end, if that's less than a meter on.
 - She may push again within a few centimeters of there, and then at least every 1.5 meters until the next turn. Once she has pushed off, she never drops below 2 m/s, except in her closing coast. So if she hasn't the speed to get through a turn and out of it, she pushes before it. She makes no push that could wait for the next place where she may push.
+- If the device asks for less motion when a figure is made, it appears finished: the whole tracing, her closing pose, and the list at its first row with no row dimmed. Nothing moves until she's asked to skate, and then she performs as usual. A figure that's brought back appears in the same way, on any device.
+- A new figure goes after the newest, whichever is on the ice, and only an eleventh drops one, the oldest. A tap, a refused name or a stroke that's given up adds none. A name that's typed twice is two figures.
 - The list scrolls to each move as she begins it, unless the pointer or the focus is on a row.
 - The performance lingers over turns, and she's drawn larger than life.
 - A stroke is 1.5 to 400 meters long, and one that would be longer is ended there. A typed name has up to ten letters, from A to Z, and may have spaces too.
+
+## Limits
+
+- Nothing is saved, so a reload loses every figure.
+- A round bend with a radius under about 0.2 m counts as a hairpin, so the humps of very small letters get turns. Ten m's have 38 turns, where the letters have 20 points.
+- The page offers only worn ice and the whole rink, though the rules have fresh ice and a pond too, and the camera can zoom.
 
 Of Stet's parts, the page uses the look and toasts. It leaves extra/data_table, since the moves are a plain list in a fixed order, and extra/zoomable, since a drag on the rink draws.
