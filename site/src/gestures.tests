@@ -28,6 +28,11 @@ pub fn draw(tab: BrowserTab, line: [Vector]) {
   tab.pointer_up()
 }
 
+pub fn type_name(tab: BrowserTab, name: Str) {
+  tab.type("A name to skate", name)
+  tab.press("enter")
+}
+
 // Whether a level stretch of the tracing passes within a few pixels of this place.
 pub fn is_silver(tab: BrowserTab, x: F64, y: F64) -> Bool {
   colors_near(tab, x, y).any(color => color.r > 110 and color.b > color.r)
@@ -46,3 +51,15 @@ pub fn is_gold(tab: BrowserTab, x: F64, y: F64) -> Bool {
 pub fn current_title(tab: BrowserTab) -> Text { tab.texts(css("[aria-current] .title")).join("") }
 
 pub fn summary(tab: BrowserTab) -> Text { tab.texts(css(".summary")).join("") }
+
+pub fn is_row_in_sight(tab: BrowserTab, row: Str) -> Bool {
+  (list, box) = (tab.bounding_box(css("ol")), tab.bounding_box(css(row)))
+  list.y - 1.0 <= box.y and box.y + box.height <= list.y + list.height + 1.0
+}
+
+// She's at the end and no row is dimmed, but the list is at its start.
+pub fn appears_finished(tab: BrowserTab) -> Bool {
+  tab.is_visible("Skate again")
+    and tab.count(css("li.ahead")) == 0
+    and is_row_in_sight(tab, "li:first-child")
+}

@@ -23,13 +23,13 @@ pub view MoveList() {
 view Rows(shown: Figure) {
   // This scrolls only the list, since on a phone that's below the rink that the person is watching.
   task keep_current_in_sight {
-    restart on show.current_move
+    restart on show.followed_move, show.showings
 
     // Every swipe points at a row and then leaves it, so leaving one mustn't scroll the list.
     if show.pointed_move is not none { return }
     await next_draw()
     list = document.element("ol#moves")
-    row = list.children.get(show.current_move)?.as<HTMLElement>() else return
+    row = list.children.get(show.followed_move)?.as<HTMLElement>() else return
     top = F64(row.offset_top)
     spare = F64(list.client_height - 2 * row.offset_height)
     list.scroll_top = min(max(list.scroll_top, top - spare), top)

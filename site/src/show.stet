@@ -9,11 +9,20 @@ pub var ice = Ice.worn
 pub var distance = 0.0
 pub var is_playing = false
 
+// Whether the figure appeared finished, and she hasn't been asked to skate any of it since.
+pub var is_unskated = false
+
+// How many times a figure has been put on the ice. This changes even if it's the same one again.
+pub var showings = 0
+
 // The move in the list that the pointer or the focus is on.
 pub var pointed_move: Int? = none
 
 pub live current = compose(@drawn, @ice)
 pub live current_move = @current?.move_at(@distance) else 0
+
+// The move that the list keeps in sight.
+pub live followed_move = if @is_unskated { 0 } else { @current_move }
 
 // The move that's picked out on the ice: the one that's pointed at, or the one that she's paused
 // in.
@@ -27,14 +36,23 @@ pub live is_over = @distance >= (@current?.track.length else 0.0)
 
 pub fn perform(take line: Stroke) {
   @drawn = line
+  show_finished()
+  if not Window.matches_media("(prefers-reduced-motion: reduce)") { replay() }
+}
+
+fn show_finished() {
+  @showings += 1
+  @distance = @current?.track.length else 0.0
+  @is_playing = false
+  @is_unskated = true
 
   // A row that was tapped keeps the focus while a finger draws.
   @pointed_move = none
-  replay()
 }
 
 fn replay() {
   @distance = 0.0
+  @is_unskated = false
   @is_playing = @current is not none
 }
 
@@ -46,6 +64,7 @@ pub fn play_or_pause() {
 pub fn go_to_move(position: Int) {
   mark = @current?.marks.get(position) else return
   @distance = mark.start
+  @is_unskated = false
   @is_playing = false
 }
 
