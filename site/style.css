@@ -54,7 +54,7 @@ h1 { font: italic 400 2.25rem / 1.1 var(--font-heading); letter-spacing: 0 }
   container-type: size;
 }
 
-/* The canvas keeps its shape, and leaves room for the button under it. */
+/* The canvas keeps its shape, and leaves room for the buttons under it. */
 canvas {
   display: block;
   width: min(100cqw, (100cqh - 6rem) * 1200 / 730);
@@ -64,6 +64,7 @@ canvas {
   user-select: none;
 }
 
+.controls { display: flex; gap: 0.5rem }
 .play { min-width: 8rem }
 
 @media (max-width: 62rem) {

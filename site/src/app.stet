@@ -1,4 +1,5 @@
 import widgets/toasts
+import ./album { Way }
 import ./drawing
 import ./move_list { MoveList }
 import ./name_form { NameForm }
@@ -18,7 +19,11 @@ view Page() {
     </header>
     <section class="arena">
       <Stage/>
-      <PlayButton/>
+      <div class="controls">
+        <StepButton way={:earlier}/>
+        <PlayButton/>
+        <StepButton way={:later}/>
+      </div>
     </section>
     <MoveList/>
     <toasts.ToastList/>
@@ -35,5 +40,12 @@ view PlayButton() {
     } else {
       "Skate on"
     }
+  </button>
+}
+
+// A button that's `disabled` loses the focus, and a keyboard user their place.
+view StepButton(way: Way) {
+  <button aria-disabled={not show.kept.can_go(way)} on.click={show.bring_back(way)}>
+    {way.label}
   </button>
 }

@@ -1,6 +1,6 @@
 // The layout on a phone, upright and on its side.
 import test_tabs { BrowserTab, css, open_blank_tab, role, wait }
-import ./gestures { current_title, is_gold, is_silver, pixel_of, summary }
+import ./gestures { appears_finished, current_title, is_gold, is_silver, pixel_of, summary }
 import ./shapes { line }
 import ./vector { Vector }
 
@@ -124,4 +124,25 @@ test "a move that was tapped isn't lit in the next figure" {
   slide_along(tab, line([(-4.0, 4.0), (4.0, 4.0)]))
   wait(10s)
   expect has_groove(tab, -3.0, 4.0) and not is_gold(tab, -3.0, 4.0)
+}
+
+fn swipe_twice(tab: BrowserTab) {
+  slide_along(tab, line([(0.0, -4.0), (0.0, -6.0)]))
+  slide_along(tab, line([(5.0, -6.0), (7.0, -6.0)]))
+}
+
+test "a signature that's lost to two stray swipes can be brought back" {
+  set_time_limit(120s)
+  tab = open_phone(390, 800)
+  slide_along(tab, line([(-4.0, -6.0), (-4.0, 4.0), (4.0, 4.0)]))
+  (signed, rows) = (summary(tab), tab.texts(css("li")))
+  swipe_twice(tab)
+  expect summary(tab).starts_with("2 m") and not has_groove(tab, -1.0, 4.0)
+
+  for _ in 0..2 { tab.tap("Earlier") }
+  expect summary(tab) == signed and tab.texts(css("li")) == rows
+  expect appears_finished(tab) and has_groove(tab, -1.0, 4.0) and tab.is_disabled("Earlier")
+
+  for _ in 0..2 { tab.tap("Later") }
+  expect summary(tab).starts_with("2 m") and has_groove(tab, 5.5, -6.0) and tab.is_disabled("Later")
 }

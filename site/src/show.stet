@@ -1,10 +1,11 @@
 // The figure that's on the ice, and how far its performance has got.
+import ./album { Album, Way }
 import ./figure { compose }
 import ./motion
 import ./speed { Ice }
 import ./stroke { Stroke }
 
-pub var drawn = Stroke()
+pub var kept = Album()
 pub var ice = Ice.worn
 pub var distance = 0.0
 pub var is_playing = false
@@ -18,6 +19,7 @@ pub var showings = 0
 // The move in the list that the pointer or the focus is on.
 pub var pointed_move: Int? = none
 
+pub live drawn = @kept.current()
 pub live current = compose(@drawn, @ice)
 pub live current_move = @current?.move_at(@distance) else 0
 
@@ -35,9 +37,13 @@ pub live lit_move = if @pointed_move is none and not @is_playing and not @is_ove
 pub live is_over = @distance >= (@current?.track.length else 0.0)
 
 pub fn perform(take line: Stroke) {
-  @drawn = line
+  @kept.add(line)
   show_finished()
   if not Window.matches_media("(prefers-reduced-motion: reduce)") { replay() }
+}
+
+pub fn bring_back(way: Way) {
+  if @kept.go(way) { show_finished() }
 }
 
 fn show_finished() {
