@@ -1,5 +1,5 @@
 // The layout on a phone, upright and on its side.
-import test_tabs { BrowserTab, css, open_blank_tab, role, wait }
+import test_tabs { BoundingBox, BrowserTab, css, open_blank_tab, role, wait }
 import ./gestures { appears_finished, current_title, is_gold, is_silver, pixel_of, summary }
 import ./shapes { line }
 import ./vector { Vector }
@@ -145,4 +145,32 @@ test "a signature that's lost to two stray swipes can be brought back" {
 
   for _ in 0..2 { tab.tap("Later") }
   expect summary(tab).starts_with("2 m") and has_groove(tab, 5.5, -6.0) and tab.is_disabled("Later")
+}
+
+fn center_of(box: BoundingBox) -> Vector {
+  Vector { x: box.x + box.width / 2.0, y: box.y + box.height / 2.0 }
+}
+
+// A page that's scrolled down would jump if a short list made it shorter.
+test "the three buttons fit in a row, and never make the rink move" {
+  set_time_limit(120s)
+  (width, height) = each((320, 568), (800, 390), (1200, 700))
+  tab = open_phone(width, height)
+  swipe_twice(tab)
+  skate_name(tab, "Emma")
+  tab.scroll_by(css("h1"), 0.0, F64(height))
+  wait(1s)
+  (rink, buttons) = (tab.bounding_box(css("canvas")), tab.bounding_boxes(css(".controls button")))
+  expect buttons.size == 3 and buttons.all(box => box.y == buttons[0].y)
+  expect buttons.all(box => box.x >= 0.0 and box.x + box.width <= F64(width))
+
+  for label in ["Pause", "Earlier", "Earlier", "Skate again", "Later", "Later"] {
+    tab.tap(label)
+    expect tab.bounding_box(css("canvas")) == rink
+
+    // The look shrinks a button about its center while it's pressed.
+    for i, box in tab.bounding_boxes(css(".controls button")) {
+      expect center_of(box).distance(center_of(buttons[i])) < 0.01
+    }
+  }
 }

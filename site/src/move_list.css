@@ -44,5 +44,6 @@ abbr { font-size: 0.7rem; letter-spacing: 0.08em }
 }
 
 @media (max-width: 62rem) {
-  aside { max-height: 24rem }
+  /* If a short list made the page shorter, it would scroll, and the rink would jump. */
+  aside { height: 24rem }
 }
