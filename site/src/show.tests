@@ -1,5 +1,5 @@
-import test_tabs { BrowserTab, css, wait }
-import ./gestures { colors_near, drag_along, draw, is_silver, open_rink }
+import test_tabs { BrowserTab, becomes_true, css, wait }
+import ./gestures { colors_near, drag_along, draw, is_silver, open_rink, summary }
 import ./shapes { circle, humps, line }
 import ./vector { Vector }
 
@@ -42,6 +42,16 @@ test "she can be paused, and sent round again once she has finished" {
   expect is_silver(tab, 3.0, 3.0)
   tab.click("Skate again")
   expect not is_silver(tab, -3.0, 3.0) and tab.is_visible("Pause")
+}
+
+// A push would carry her 18 meters at 2 m/s or more.
+test "she coasts all the way to the end" {
+  set_time_limit(120s)
+  tab = open_rink()
+  draw(tab, line([(-9.5, 0.0), (9.5, 0.0)]))
+  expect summary(tab).starts_with("19 m") and summary(tab).ends_with("0 turns · 1 push")
+  expect becomes_true(15s, () => tab.is_visible("Skate again"))
+  expect is_silver(tab, 8.5, 0.0)
 }
 
 // What a person can do to a figure, short of replacing it.
