@@ -19,6 +19,7 @@ It's written in Stet, whose pages are experimental. It has been tried only in Ch
 | The list matches the tracing in number and order. | Each move has one mark, in the same order. Each listed move happens, in that order, and no edge, push or turn is left out. A turn has the name that its bends and the way it faces call for. | Where the marks lie, judging which way a point faces, and what the page shows. |
 | She pushes only where speed requires it. | She pushes just where gliding on to the next place where she may push, or to the end, would leave her below 2 m/s, unless she can coast to the end, as the next rule says. She pays in full for every meter, bend and turn, and outside that coast she ends no leg slower than 2 m/s. After a sharp point there's a place to push within about 0.6 m and before the next point, and from there one every 1.5 m or less. | That the first such place comes as soon as a turn's exit is over, and the speed that she's shown at along a leg. |
 | She coasts to her stop, and never stops short. | She makes no push 2.5 m or less from the end if no turn comes after it, and she'd still be moving at the end without it. Only then does she drop below 2 m/s, and from there she stays on the same foot. She's still moving at the end of every leg. | That the performance reaches the end. |
+| Only a reload or ten newer figures lose a figure. | A new stroke goes after the newest, and only an eleventh drops one, the oldest. A step goes one stroke back or on, wherever there is one, and changes none of them. | That the page keeps each figure's stroke and no other, that the stroke gives the same figure when it's brought back, and what the buttons do. |
 
 The proofs are about calls that return. That none panics is only tested. Two things that they rest on are checked on every call, which panics if one is false: that the fit found arcs for each run, and that her blade is between 4 cm and about 200 m from her arc's center.
 
@@ -35,6 +36,7 @@ The fit is a search, so its limits, and that she holds her bend beside a point, 
 - She may push again within a few centimeters of there, and then at least every 1.5 meters until the next turn. Once she has pushed off, she never drops below 2 m/s, except in her closing coast. So if she hasn't the speed to get through a turn and out of it, she pushes before it. She makes no push that could wait for the next place where she may push.
 - If the device asks for less motion when a figure is made, it appears finished: the whole tracing, her closing pose, and the list at its first row with no row dimmed. Nothing moves until she's asked to skate, and then she performs as usual. A figure that's brought back appears in the same way, on any device.
 - A new figure goes after the newest, whichever is on the ice, and only an eleventh drops one, the oldest. A tap, a refused name or a stroke that's given up adds none. A name that's typed twice is two figures.
+- “Earlier” and “Later” can have the focus even when they're disabled, so that a keyboard user keeps their place. On a phone the list's panel has one height, so that the rink doesn't jump when the figure changes.
 - The list scrolls to each move as she begins it, unless the pointer or the focus is on a row.
 - The performance lingers over turns, and she's drawn larger than life.
 - A stroke is 1.5 to 400 meters long, and one that would be longer is ended there. A typed name has up to ten letters, from A to Z, and may have spaces too.
@@ -45,4 +47,6 @@ The fit is a search, so its limits, and that she holds her bend beside a point, 
 - A round bend with a radius under about 0.2 m counts as a hairpin, so the humps of very small letters get turns. Ten m's have 38 turns, where the letters have 20 points.
 - The page offers only worn ice and the whole rink, though the rules have fresh ice and a pond too, and the camera can zoom.
 
-Of Stet's parts, the page uses the look and toasts. It leaves extra/data_table, since the moves are a plain list in a fixed order, and extra/zoomable, since a drag on the rink draws.
+## Stet's parts
+
+The page uses the look and toasts. It leaves extra/data_table, since the moves are a plain list in a fixed order, and extra/zoomable, since a drag on the rink draws. It leaves extra/undo, since a figure that's made after going back has to keep the later ones, in order.
