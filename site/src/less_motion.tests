@@ -1,10 +1,10 @@
 // The page on a device that asks for less motion.
 import test_tabs { BrowserTab, becomes_true, css, wait }
 import ./gestures {
-  appears_finished, colors_near, current_title, draw, is_row_in_sight, is_silver, open_rink,
-  type_name,
+  appears_finished, colors_near, current_title, drag_along, draw, is_row_in_sight, is_silver,
+  open_rink, type_name,
 }
-import ./shapes { humps }
+import ./shapes { humps, line }
 
 with test_tabs
 
@@ -81,4 +81,18 @@ test "what counts is the setting when the figure is made" {
 
   type_name(tab, "Ben")
   expect tab.is_visible("Pause") and current_title(tab).starts_with("Push")
+}
+
+test "a stroke that's let go over the list still shows its first row" {
+  set_time_limit(120s)
+  tab = open_still_rink()
+  type_name(tab, "Emma")
+  tab.scroll_by(css("ol"), 0.0, 400.0)
+  wait(1s)
+  expect not is_row_in_sight(tab, "li:first-child")
+  drag_along(tab, line(List.filled_by(20, i => (F64(i) - 10.0, F64(i % 2) * 4.0))))
+  tab.point_at(css("ol"), 100.0, 300.0)
+  tab.pointer_up()
+  wait(1s)
+  expect tab.count(css("li")) > 40 and appears_finished(tab)
 }
