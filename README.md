@@ -2,6 +2,8 @@
 
 Draw a signature on the rink in one stroke, or type a name. The page refits it as circular arcs and turns, and a skater performs it, leaving a silver tracing and a list of her moves. Point at a move or tab to it to light its mark, or click it to take her there. The button under the rink pauses her, sends her on, or starts her again. “Earlier” and “Later”, beside it, step through the last ten figures. Escape gives up a stroke.
 
+The figures are kept in the browser. “Copy link”, “Save picture”, “Copy moves” and “Forget” act on the one that's on the ice.
+
 It's written in Stet, whose pages are experimental. It has been tried only in Chromium.
 
     stet run --watch    # serves the page
@@ -41,9 +43,23 @@ The fit is a search, so its limits, and that she holds her bend beside a point, 
 - The performance lingers over turns, and she's drawn larger than life.
 - A stroke is 1.5 to 400 meters long, and one that would be longer is ended there. A typed name has up to ten letters, from A to Z, and may have spaces too.
 
+## Keeping and sending
+
+- The last ten figures outlast a reload and a closed browser, and the page opens on the newest, finished. All of a browser's tabs share one list, in the order that the figures were made, even if the clock is set back.
+- No tab changes what's on another's ice. A figure that's forgotten or dropped in another tab stays on the ice until it's left, and “Earlier” and “Later” go on from where it was.
+- If the browser won't save, the page says so, and keeps the figure in that tab alone. It tries again with each new figure, and drops nothing that's saved until then.
+- Each figure is saved apart. If one can't be read, the page says so and opens on the others, or empty if there are none. What can't be read is cleared away when a figure is next saved or forgotten.
+- A link holds the stroke itself, after the `#`, in fewer than 16,000 letters, digits, `-` and `_`. Opening it, or pasting it into an open page, makes a new figure. If the same stroke is already kept, its newest copy is performed and keeps its place. The link is then taken out of the address, so a reload doesn't open it again.
+- Anything else after the `#` gets “This link is damaged.”, and changes nothing. So does a line that couldn't have been drawn: one that's too short, too long, nearer to the boards than she may skate, or in steps under 8 cm.
+- The picture is signature.png, 2,400 pixels wide. It has the finished tracing, her closing pose and her reflection, with a small margin and no mark lit. It takes in at least 8 m across, and is never taller than it's wide.
+- “Copy moves” copies the summary, and then a line for each row. If the browser refuses either copy, the text is shown in a dialog. Copying and saving a picture don't interrupt her.
+- “Forget” asks first. Then the figure before appears finished, or else the one after, or else the empty rink.
+- The four buttons are disabled on an empty rink, and can still have the focus, as “Earlier” and “Later” can.
+- The empty rink reads “Draw your signature here”, except while a stroke is being drawn. The near boards are painted outside the ice, so they hide none of it.
+
 ## Limits
 
-- Nothing is saved, so a reload loses every figure.
+- Figures are kept in one browser, for as long as it keeps the site's data. One that's killed may lose its last minute of saves.
 - A round bend with a radius under about 0.2 m counts as a hairpin, so the humps of very small letters get turns. Ten m's have 38 turns, where the letters have 20 points.
 - The page offers only worn ice and the whole rink, though the rules have fresh ice and a pond too, and the camera can zoom.
 
