@@ -61,3 +61,14 @@ pub fn jerks(seed: u16) -> Stroke {
 pub fn jumping(jumps: [(i8, i8)], scale: F64) -> Stroke {
   Stroke.through(jumps.map(((x, y)) => Vector { x: F64(x), y: F64(y) } * scale))
 }
+
+// It runs round the boards, with a wobble that takes it off them, until it's ended at 400 meters.
+pub fn along_the_boards(seed: u16) -> Stroke {
+  var rng = random.new(seed), stroke = Stroke(), angle = 0.0
+  while not stroke.is_full() {
+    angle += 0.03 * rng.float()
+    stroke.extend(Vector { x: 17.0 * angle.cos(), y: (10.0 + (7.0 * angle).sin()) * angle.sin() })
+  }
+
+  stroke
+}
