@@ -1,52 +1,114 @@
-// The strokes of the visit's latest figures, and which of them is on the ice.
+// The strokes of the latest figures, and the one that's on this tab's ice.
 import ./stroke { Stroke }
 
 const capacity = 10
 
-pub table Way | label: Str | step: Int {
-  earlier     | "Earlier"  | -1
-  later       | "Later"    | 1
+pub table Way | label: Str {
+  earlier     | "Earlier"
+  later       | "Later"
 }
 
-// The strokes are in the order that they were made.
-pub type Album { strokes: List<Stroke> = [], position: Size = 0 }
-  claim @strokes.size <= 10 and @position < max(@strokes.size, 1)
+// A later figure has a higher number, whichever tab it was made in.
+pub data Entry { number: Int, stroke: Stroke, is_saved: Bool = false }
+
+// `shown` needn't be among the entries, since another tab may have dropped it.
+pub type Album { pub readonly entries: List<Entry> = [], pub readonly shown: Entry? = none }
+  claim @entries.size <= 10
+  claim every later in 0..@entries.size {
+    every earlier in 0..later { @entries[earlier].number < @entries[later].number }
+  }
 
 pub fn Album.new() -> Album { Album {} }
 
-// This is a blank stroke until the first one is added.
+// This is a blank stroke on an empty rink.
 pub fn Album.current(self) -> Stroke {
-  claim @strokes.is_empty() or identical(result, @strokes[@position])
+  claim if @shown is some(entry) { identical(result, entry.stroke) }
 
-  if @strokes.is_empty() { Stroke() } else { @strokes[@position] }
+  @shown?.stroke else Stroke()
 }
 
-pub fn Album.add(edit self, take line: Stroke) {
-  // It goes after the newest, whichever was on the ice, and only an eleventh drops one, the oldest.
-  spec dropped = if old @strokes.size == 10 { 1 } else { 0 }
-  claim identical(@strokes, (old @strokes)[dropped..] + [line])
-  claim @position == @strokes.size - 1
+pub fn Album.has(self, number: Int) -> Bool { @entries.any(entry => entry.number == number) }
+pub fn Album.is_saved(self) -> Bool { @entries.all(entry => entry.is_saved) }
 
-  if @strokes.size == capacity { _ = @strokes.remove(0) }
-  @strokes.push(line)
-  @position = @strokes.size - 1
+// It's numbered by the clock's `now`, unless that has been set back. `jitter` keeps apart two tabs
+// that each add one before they've heard of the other's.
+pub fn Album.add(edit self, take line: Stroke, now: Int, jitter: Size) {
+  // It goes after the newest, whichever was on the ice, and only an eleventh drops one, the oldest.
+  spec dropped = if old @entries.size == 10 { 1 } else { 0 }
+  claim @shown is some(added)
+    and identical(added.stroke, line)
+    and not added.is_saved
+    and identical(@entries, (old @entries)[dropped..] + [added])
+
+  entry = Entry { number: max(now, (@entries.last()?.number else 0) + 1) + jitter, stroke: line }
+  if @entries.size == capacity { _ = @entries.remove(0) }
+  @entries.push(entry)
+  @shown = entry
+}
+
+// Joins all that the browser has saved, for any tab, with what only this tab has.
+pub fn Album.take_in(edit self, saved: [Entry]) {
+  spec offered = saved + (old @entries).filter(entry => not entry.is_saved)
+
+  // Only ten newer figures leave one out, and nothing else gets in.
+  claim every entry in offered { @accounts_for(entry.number) }
+  claim every entry in @entries { offered.any(other => identical(entry, other)) }
+
+  // Another tab never changes what's on the ice.
+  claim identical(@shown, old @shown)
+
+  all = saved + @entries.filter(entry => not entry.is_saved)
+  @entries.clear()
+  for entry in all { @insert(entry) }
+}
+
+spec fn Album.accounts_for(self, number: Int) -> Bool {
+  @has(number) or (@entries.size == 10 and @entries.all(entry => entry.number > number))
+}
+
+fn Album.insert(edit self, entry: Entry) {
+  if @has(entry.number) { return }
+  place = @entries.find_where(other => other.number > entry.number) else @entries.size
+  @entries.insert(place, entry)
+  if @entries.size > capacity { _ = @entries.remove(0) }
+}
+
+// An empty rink counts as coming after the newest.
+fn Album.neighbor(self, way: Way) -> read Entry? {
+  here = @shown?.number else return if way == :earlier { @entries.last() } else { none }
+  match way {
+    :earlier => @entries.last_where(entry => entry.number < here)
+    :later => @entries.first_where(entry => entry.number > here)
+  }
 }
 
 pub fn Album.can_go(self, way: Way) -> Bool {
-  claim result == (if way == :earlier { @position > 0 } else { @position < @strokes.size - 1 })
+  claim result == @entries.any(entry => lies(way, entry, @shown))
 
-  0 <= @position + way.step < @strokes.size
+  @neighbor(way) is not none
 }
 
 // Returns false, and stays where it is, if there's no figure that way.
 pub fn Album.go(edit self, way: Way) -> Bool {
   claim result == old @can_go(way)
-  claim @position == old @position + (if not result { 0 } else if way == :earlier { -1 } else { 1 })
+  claim if result { is_next(way, @shown, old self) } else { identical(@shown, old @shown) }
 
   // Looking through the figures never loses or changes one.
-  claim identical(@strokes, old @strokes)
+  claim identical(@entries, old @entries)
 
-  if not @can_go(way) { return false }
-  @position += way.step
+  @shown = @neighbor(way) else return false
   true
+}
+
+spec fn lies(way: Way, entry: Entry, from: Entry?) -> Bool {
+  here = from else return way == :earlier
+  if way == :earlier { entry.number < here.number } else { entry.number > here.number }
+}
+
+// It's one of the album's, it lies that way from the one on the ice, and none lies between them.
+spec fn is_next(way: Way, reached: Entry?, album: Album) -> Bool {
+  next = reached else return false
+  album.entries.any(entry => identical(entry, next))
+    and lies(way, next, album.shown)
+    and not album.entries.any(entry => lies(way, entry, album.shown) and lies(way, next, entry))
 }

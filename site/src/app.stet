@@ -6,6 +6,8 @@ import ./name_form { NameForm }
 import ./show
 import ./stage { Stage }
 
+task open { show.open() }
+
 view Page() {
   <main class="dark" on.keydown.escape={drawing.abandon()}>
     <header>

@@ -1,9 +1,13 @@
 // What the page's tests do to the rink, and read back from it.
 import test_tabs { BrowserTab, TestColor, css, open_tab }
+import ./shapes { line }
 import ./vector { Vector }
 
-pub fn open_rink() -> BrowserTab {
-  tab = open_tab("/")
+pub const emma = "76 m · 17 edges · 6 turns · 6 pushes"
+pub const tom = "83 m · 17 edges · 8 turns · 6 pushes"
+
+pub fn open_rink(address: Str = "/", browser: Str = "tab") -> BrowserTab {
+  tab = open_tab(address, browser: browser)
   tab.set_frame_rate(10)
   tab
 }
@@ -15,17 +19,21 @@ pub fn pixel_of(tab: BrowserTab, place: Vector) -> Vector {
 }
 
 // This leaves the button held down.
-pub fn drag_along(tab: BrowserTab, line: [Vector]) {
-  for i, place in line {
+pub fn drag_along(tab: BrowserTab, places: [Vector]) {
+  for i, place in places {
     pixel = pixel_of(tab, place)
     tab.point_at(css("canvas"), pixel.x, pixel.y)
     if i == 0 { tab.pointer_down() }
   }
 }
 
-pub fn draw(tab: BrowserTab, line: [Vector]) {
-  drag_along(tab, line)
+pub fn draw(tab: BrowserTab, places: [Vector]) {
+  drag_along(tab, places)
   tab.pointer_up()
+}
+
+pub fn draw_dash(tab: BrowserTab, meters: Int) {
+  draw(tab, line([(-7.0, 0.0), (F64(meters) - 7.0, 0.0)]))
 }
 
 pub fn type_name(tab: BrowserTab, name: Str) {
@@ -62,4 +70,15 @@ pub fn appears_finished(tab: BrowserTab) -> Bool {
   tab.is_visible("Skate again")
     and tab.count(css("li.ahead")) == 0
     and is_row_in_sight(tab, "li:first-child")
+}
+
+// The summary of each figure that "Earlier" reaches, beginning with the one on the ice.
+pub fn summaries_back(tab: BrowserTab) -> List<Text> {
+  var found: List<Text> = [summary(tab)]
+  while tab.is_enabled("Earlier") {
+    tab.click("Earlier")
+    found.push(summary(tab))
+  }
+
+  found
 }

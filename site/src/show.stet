@@ -1,7 +1,10 @@
 // The figure that's on the ice, and how far its performance has got.
+import storage
+import widgets/toasts
 import ./album { Album, Way }
 import ./figure { compose }
 import ./motion
+import ./shelf
 import ./speed { Ice }
 import ./stroke { Stroke }
 
@@ -36,10 +39,28 @@ pub live lit_move = if @pointed_move is none and not @is_playing and not @is_ove
 
 pub live is_over = @distance >= (@current?.track.length else 0.0)
 
+live other_tabs = storage.watch(shelf.prefix, on.outside_change: _ = shelf.load(edit @kept))
+
+// The page opens on the newest figure.
+pub fn open() {
+  if not shelf.load(edit @kept) {
+    toasts.show("A figure that was kept can't be read.", kind: :warning, duration: 0s)
+  }
+
+  bring_back(:earlier)
+}
+
 pub fn perform(take line: Stroke) {
-  @kept.add(line)
+  _ = shelf.load(edit @kept)
+  was_saved = @kept.is_saved()
+  @kept.add(line, Clock.now().ms() * 1_000, Random.below(1_000))
   show_finished()
   if not Window.matches_media("(prefers-reduced-motion: reduce)") { replay() }
+
+  shelf.save(edit @kept)
+  if was_saved and not @kept.is_saved() {
+    toasts.show("This browser won't save, so figures won't be kept.", kind: :warning, duration: 0s)
+  }
 }
 
 pub fn bring_back(way: Way) {

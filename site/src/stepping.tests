@@ -1,14 +1,12 @@
 // Going back and on through the visit's figures.
-import test_tabs { BrowserTab, css, wait }
+import test_tabs { css, wait }
 import ./gestures {
-  appears_finished, drag_along, draw, is_row_in_sight, is_silver, open_rink, summary, type_name,
+  appears_finished, drag_along, draw, draw_dash, emma, is_row_in_sight, is_silver, open_rink,
+  summary, tom, type_name,
 }
 import ./shapes { humps, line }
 
 with test_tabs
-
-const emma = "76 m · 17 edges · 6 turns · 6 pushes"
-const tom = "83 m · 17 edges · 8 turns · 6 pushes"
 
 test "a new figure goes after the newest, and a refused name adds none" {
   set_time_limit(120s)
@@ -24,10 +22,6 @@ test "a new figure goes after the newest, and a refused name adds none" {
   expect summary(tab) == tom
   tab.click("Earlier")
   expect summary(tab) == emma and tab.is_disabled("Earlier")
-}
-
-fn draw_dash(tab: BrowserTab, meters: Int) {
-  draw(tab, line([(-7.0, 0.0), (F64(meters) - 7.0, 0.0)]))
 }
 
 test "ten figures are kept, and a tap or a stroke that's given up drops none" {

@@ -1,0 +1,141 @@
+// Figures that outlast a reload, and are shared between tabs.
+import test_tabs { BrowserTab, css, wait }
+import ./gestures {
+  appears_finished, draw_dash, emma, open_rink, summaries_back, summary, tom, type_name,
+}
+import ./notation
+import ./shapes { line }
+import ./stroke { Stroke }
+
+with test_tabs
+
+const unreadable = "A figure that was kept can't be read."
+const unkept = "This browser won't save, so figures won't be kept."
+
+fn meters_back(tab: BrowserTab) -> Text {
+  summaries_back(tab).map(text => text.cut(' ').0).join(" ")
+}
+
+fn dash(meters: F64) -> Text {
+  notation.write(Stroke.through(line([(0.0, 0.0), (meters, 0.0)])))
+}
+
+test "after a reload the newest figure is on the ice, finished, and the others are before it" {
+  set_time_limit(120s)
+  tab = open_rink()
+  type_name(tab, "Emma")
+  type_name(tab, "Tom")
+  rows = tab.texts(css("li"))
+  wait(1s)
+  tab.reload()
+  expect summary(tab) == tom and tab.texts(css("li")) == rows
+  expect appears_finished(tab) and tab.is_disabled("Later")
+  expect not tab.is_visible(unreadable) and not tab.is_visible(unkept)
+  expect summaries_back(tab) == [tom, emma]
+}
+
+test "the last ten outlast a closed tab, and no more are stored" {
+  set_time_limit(120s)
+  tab = open_rink()
+  tab.store(:local, "another page's", "kept")
+  for meters in 2..=12 { draw_dash(tab, meters) }
+  expect tab.stored_keys(:local).count(key => key.starts_with("figure/")) == 10
+  expect tab.stored(:local, "another page's") == "kept"
+  tab.close()
+  expect meters_back(open_rink()) == "12 11 10 9 8 7 6 5 4 3"
+}
+
+test "two tabs make one list, and leave each other's ice alone" {
+  set_time_limit(120s)
+  (first, second) = (open_rink(), open_rink())
+  type_name(first, "Emma")
+  expect summary(second) == "None yet" and second.is_enabled("Earlier")
+  type_name(second, "Tom")
+  wait(3s)
+  ahead = second.count(css("li.ahead"))
+  type_name(first, "Ben")
+  ben = summary(first)
+  expect summary(second) == tom and second.is_visible("Pause") and second.is_enabled("Later")
+  expect second.count(css("li.ahead")) <= ahead < second.count(css("li")) - 1
+  for tab in [first, second] {
+    tab.reload()
+    expect summaries_back(tab) == [ben, tom, emma]
+  }
+}
+
+test "a figure stays on the ice when another tab makes ten newer ones" {
+  set_time_limit(120s)
+  (first, second) = (open_rink(), open_rink())
+  type_name(first, "Emma")
+  for meters in 2..=11 { draw_dash(second, meters) }
+  expect summary(first) == emma and first.is_disabled("Earlier")
+  first.click("Later")
+  expect meters_back(first) == "2"
+}
+
+test "a save that this tab never heard of isn't lost, even if its clock was far ahead" {
+  set_time_limit(120s)
+  tab = open_rink()
+  draw_dash(tab, 2)
+  tab.store(:local, "figure/99000000000000000", dash(3.0), is_heard: false)
+  draw_dash(tab, 4)
+  tab.reload()
+  expect meters_back(tab) == "4 3 2"
+}
+
+test "if the storage is full, the page says so once, and works as it did" {
+  set_time_limit(120s)
+  tab = open_rink()
+  tab.set_storage_full(true)
+  for (name, expected) in [("Emma", emma), ("Tom", tom)] {
+    type_name(tab, name)
+    expect summary(tab) == expected and tab.is_visible("Pause") and tab.is_visible(unkept)
+  }
+
+  expect tab.count(css(".toast")) == 1 and summaries_back(tab) == [tom, emma]
+
+  // Once there's room, the next figure takes the others with it.
+  tab.set_storage_full(false)
+  draw_dash(tab, 2)
+  tab.reload()
+  expect meters_back(tab) == "2 83 76"
+}
+
+test "a figure that couldn't be saved costs none that was" {
+  set_time_limit(120s)
+  tab = open_rink()
+  for number in 2..=11 { tab.store(:local, "figure/{number}", dash(F64(number))) }
+  tab.set_storage_full(true)
+  draw_dash(tab, 12)
+  expect meters_back(tab) == "12 11 10 9 8 7 6 5 4 3"
+  tab.reload()
+  expect meters_back(tab) == "11 10 9 8 7 6 5 4 3 2"
+}
+
+test "if what was saved can't be read, the page says so, opens empty, and can save again" {
+  set_time_limit(120s)
+  (key, text) = each(
+    ("figure/1", "\{}"),
+    ("figure/1", dash(1.0)),
+    ("figure/01", dash(5.0)),
+    ("figure/{Int.max_value()}", dash(5.0)),
+  )
+  tab = open_rink()
+  tab.store(:local, key, text)
+  tab.reload()
+  expect tab.is_visible(unreadable) and summary(tab) == "None yet" and tab.is_disabled("Earlier")
+  draw_dash(tab, 2)
+  tab.reload()
+  expect not tab.is_visible(unreadable) and meters_back(tab) == "2"
+}
+
+test "one that can't be read loses no other" {
+  set_time_limit(120s)
+  tab = open_rink()
+  for (number, text) in [(1, dash(2.0)), (2, dash(3.0)), (3, dash(4.0) + "0")] {
+    tab.store(:local, "figure/{number}", text)
+  }
+
+  tab.reload()
+  expect tab.is_visible(unreadable) and meters_back(tab) == "3 2"
+}
