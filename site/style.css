@@ -17,7 +17,7 @@ html, body { background: var(--night) }
 
 main {
   display: grid;
-  grid-template: "head list" auto "arena list" minmax(0, 1fr) / minmax(0, 1fr) 20rem;
+  grid-template: "head side" auto "arena side" minmax(0, 1fr) / minmax(0, 1fr) 20rem;
   gap: 0.25rem 1.25rem;
   height: 100dvh;
   min-height: 34rem;
@@ -66,6 +66,11 @@ canvas {
 
 .controls { display: flex; gap: 0.5rem }
 .play { min-width: 8rem }
+
+/* The figure's buttons take their room from the list, and none from the rink. */
+.beside { grid-area: side; display: grid; grid-template-rows: auto minmax(0, 1fr); gap: 0.75rem; min-height: 0 }
+.figure-buttons { display: grid; grid-template-columns: 1fr 1fr; gap: 0.5rem }
+.copy-by-hand textarea { height: 10rem; field-sizing: fixed; overflow-wrap: anywhere }
 
 @media (max-width: 62rem) {
   main { display: flex; flex-direction: column; gap: 1rem; height: auto; padding: 1rem 0.75rem }

@@ -46,6 +46,22 @@ pub fn Album.add(edit self, take line: Stroke, now: Int, jitter: Size) {
   @shown = entry
 }
 
+// Shows the newest copy of this line, and returns false if there's none.
+pub fn Album.go_to_copy(edit self, line: Stroke) -> Bool {
+  claim result == @entries.any(entry => entry.stroke.points == line.points)
+  claim if result {
+    @shown is some(found)
+      and found.stroke.points == line.points
+      and @entries.any(entry => identical(entry, found))
+      and @entries.all(entry => entry.number <= found.number or entry.stroke.points != line.points)
+  }
+
+  claim identical(@entries, old @entries)
+
+  @shown = @entries.last_where(entry => entry.stroke.points == line.points) else return false
+  true
+}
+
 // Joins all that the browser has saved, for any tab, with what only this tab has.
 pub fn Album.take_in(edit self, saved: [Entry]) {
   spec offered = saved + (old @entries).filter(entry => not entry.is_saved)

@@ -1,12 +1,27 @@
+import router
 import widgets/toasts
 import ./album { Way }
+import ./copier { BrowserCopier, Copier }
 import ./drawing
+import ./figure_buttons { FigureButtons }
+import ./link
 import ./move_list { MoveList }
 import ./name_form { NameForm }
 import ./show
 import ./stage { Stage }
 
-task open { show.open() }
+with Copier = BrowserCopier {}
+
+var has_opened = false
+
+// This is one task so that a link is taken after what's kept, and has the ice.
+task open {
+  restart on router.url
+
+  if not @has_opened { show.open() }
+  @has_opened = true
+  link.take_from(router.url)
+}
 
 view Page() {
   <main class="dark" on.keydown.escape={drawing.abandon()}>
@@ -27,7 +42,10 @@ view Page() {
         <StepButton way={:later}/>
       </div>
     </section>
-    <MoveList/>
+    <div class="beside">
+      <FigureButtons/>
+      <MoveList/>
+    </div>
     <toasts.ToastList/>
   </main>
 }

@@ -82,3 +82,11 @@ pub fn summaries_back(tab: BrowserTab) -> List<Text> {
 
   found
 }
+
+// Presses "Copy link", and gives the address without its site.
+pub fn copy_link(tab: BrowserTab) -> Text {
+  tab.click("Copy link")
+  whole = tab.copied() else panic("nothing was copied")
+  expect whole.starts_with("http")
+  "/{whole.cut_text("//").1?.cut('/').1 else panic("it has no path")}"
+}

@@ -1,5 +1,4 @@
 aside {
-  grid-area: list;
   display: flex;
   flex-direction: column;
   min-height: 0;

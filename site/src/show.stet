@@ -54,17 +54,26 @@ pub fn perform(take line: Stroke) {
   _ = shelf.load(edit @kept)
   was_saved = @kept.is_saved()
   @kept.add(line, Clock.now().ms() * 1_000, Random.below(1_000))
-  show_finished()
-  if not Window.matches_media("(prefers-reduced-motion: reduce)") { replay() }
-
+  show_as_new()
   shelf.save(edit @kept)
   if was_saved and not @kept.is_saved() {
     toasts.show("This browser won't save, so figures won't be kept.", kind: :warning, duration: 0s)
   }
 }
 
+// A figure that comes by a link isn't added if it's already kept.
+pub fn receive(take line: Stroke) {
+  _ = shelf.load(edit @kept)
+  if @kept.go_to_copy(line) { show_as_new() } else { perform(line) }
+}
+
 pub fn bring_back(way: Way) {
   if @kept.go(way) { show_finished() }
+}
+
+fn show_as_new() {
+  show_finished()
+  if not Window.matches_media("(prefers-reduced-motion: reduce)") { replay() }
 }
 
 fn show_finished() {

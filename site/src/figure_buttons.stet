@@ -1,0 +1,54 @@
+// The buttons that act on the figure that's on the ice.
+import browser
+import widgets/dialog
+import widgets/toasts
+import ./copier { Copier }
+import ./figure { Figure }
+import ./link
+import ./show
+
+table Copyable | noun: Str | done: Str {
+  link         | "link"    | "Link copied."
+}
+
+pub view FigureButtons() {
+  // What the browser wouldn't copy.
+  var refused: (Copyable, Text)? = none
+
+  action copy_text(what: Copyable, text: Text) {
+    overlap if running
+
+    if await Copier.write(text) == :copied {
+      toasts.show(what.done, kind: :success)
+    } else {
+      @refused = (what, text)
+    }
+  }
+
+  <div class="figure-buttons" role="group" aria-label="This figure">
+    <FigureButton label="Copy link" on.press={copy_text(:link, link.to(show.drawn))}/>
+  </div>
+  if @refused is some((what, text)) {
+    <CopyByHand what={what} text={text} on.close={@refused = none}/>
+  }
+}
+
+// As with "Earlier", `disabled` would cost a keyboard user their place.
+view FigureButton(label: Str, on.press: Figure) {
+  <button
+    aria-disabled={show.current is none}
+    on.click={if show.current is some(shown) { on.press(shown) }}
+  >
+    {label}
+  </button>
+}
+
+view CopyByHand(what: Copyable, text: Str, on.close) {
+  <dialog.Dialog class="copy-by-hand" aria-label="Copy by hand" on.close={on.close()}>
+    <label>
+      "This browser wouldn't copy the {what.noun}, so please copy this by hand."
+      <textarea readonly autofocus value={text} on.mount={element.select()}></textarea>
+    </label>
+    <footer><button on.click={on.close()}>"Close"</button></footer>
+  </dialog.Dialog>
+}

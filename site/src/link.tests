@@ -1,0 +1,127 @@
+import test_tabs { BrowserTab, css, open_blank_tab, wait }
+import ./figure
+import ./gestures {
+  appears_finished, colors_near, copy_link, current_title, draw, emma, open_rink, summaries_back,
+  summary, tom, type_name,
+}
+import ./lettering
+import ./shapes { line }
+import ./vector { Vector }
+
+with test_tabs
+
+const damaged = "This link is damaged."
+const dorothy = "101 m · 28 edges · 15 turns · 9 pushes"
+
+fn link_to(name: Str) -> Text { "/#{notation.write(lettering.write(name))}" }
+
+fn is_starting(tab: BrowserTab) -> Bool {
+  tab.is_visible("Pause")
+    and current_title(tab).starts_with("Push")
+    and tab.count(css("li.ahead")) > 0
+}
+
+test "a link from a wide screen is performed on a phone, and is taken once" {
+  set_time_limit(120s)
+  wide = open_rink()
+  type_name(wide, "Dorothy")
+  (address, rows) = (copy_link(wide), wide.texts(css("li")))
+  expect wide.is_visible("Link copied.")
+    and wide.is_visible("Pause")
+    and wide.is_disabled("Earlier")
+  expect address == link_to("Dorothy") and (wide.copied() else "").size < 2_000
+
+  phone = open_blank_tab(browser: "phone")
+  phone.resize(320, 568, pixel_ratio: 3.0)
+  phone.set_frame_rate(4)
+  phone.visit(address)
+  expect is_starting(phone) and summary(phone) == dorothy and not phone.is_visible(damaged)
+  expect rows.size == 52 and phone.texts(css("li")) == rows and phone.address() == "/"
+
+  wait(2s)
+  phone.visit(address)
+  expect is_starting(phone) and phone.is_disabled("Earlier") and phone.is_disabled("Later")
+
+  type_name(phone, "Ben")
+  ben = summary(phone)
+  phone.reload()
+  expect appears_finished(phone) and summaries_back(phone) == [ben, dorothy]
+}
+
+// What the page says of a figure, and the colors along part of its line.
+fn likeness_of(tab: BrowserTab, places: [Vector]) -> Text {
+  colors = places.flat_map(place => colors_near(tab, place.x, place.y))
+  "{summary(tab)} {tab.texts(css("ol")).join("")} {colors.map(color => "{color.r}").join(" ")}"
+}
+
+test "the longest and the shortest stroke come back the same, by a reload or a link" {
+  set_time_limit(120s)
+  is_long = each(true, false)
+  corners = line([(-15.5, -10.0), (15.5, -10.0), (15.5, 10.0), (-15.5, 10.0)])
+  places = if is_long { corners.repeat(6) } else { line([(0.0, 0.0), (1.52, 0.0)]) }
+  probes = line([(0.7, 0.0), (-5.0, 0.0), (3.0, 6.96), (3.0, -6.96)])
+  tab = open_rink()
+  tab.set_reduced_motion(true)
+  draw(tab, places)
+  expect summary(tab).starts_with(if is_long { "400 m" } else { "2 m" })
+  (drawn, address) = (likeness_of(tab, probes), copy_link(tab))
+  tab.reload()
+  expect likeness_of(tab, probes) == drawn
+
+  other = open_blank_tab(browser: "other")
+  other.set_reduced_motion(true)
+  other.visit(address)
+  expect appears_finished(other) and likeness_of(other, probes) == drawn
+}
+
+test "a damaged link is named as such, and changes nothing" {
+  set_time_limit(120s)
+  tab = open_rink()
+  type_name(tab, "Emma")
+  tab.close()
+  whole = link_to("Dorothy")
+  middle = whole.size / 2
+  changed = "{whole[..middle]}{if whole[middle] == 'A' { "B" } else { "A" }}{whole[middle + 1..]}"
+  too_short = notation.write(Stroke.through(line([(0.0, 0.0), (figure.shortest - 0.01, 0.0)])))
+  for address in ["{whole[..whole.size - 1]}", changed, "/#{too_short}", "/#%é"] {
+    opened = open_rink(address)
+    expect opened.is_visible(damaged) and summary(opened) == emma and appears_finished(opened)
+    expect opened.is_disabled("Earlier") and opened.is_disabled("Later")
+    opened.reload()
+    expect not opened.is_visible(damaged)
+    opened.close()
+  }
+}
+
+test "a link that's pasted into an open page is taken, and a damaged one doesn't stop her" {
+  set_time_limit(120s)
+  tab = open_rink()
+  type_name(tab, "Emma")
+  tab.visit(link_to("Tom"))
+
+  // The field would be empty if the page had been loaded again.
+  expect tab.value("A name to skate") == "Emma" and is_starting(tab) and summary(tab) == tom
+  wait(3s)
+  tab.visit(link_to("Emma") + "0")
+  expect tab.is_visible(damaged) and tab.is_visible("Pause") and not is_starting(tab)
+  tab.back()
+  expect summaries_back(tab) == [tom, emma]
+}
+
+test "a link to a figure that's kept shows its newest copy, which keeps its place" {
+  set_time_limit(120s)
+  tab = open_rink()
+  for name in ["Emma", "Tom", "Emma", "Dorothy"] { type_name(tab, name) }
+  other = open_rink(link_to("Emma"))
+  expect is_starting(other) and summaries_back(other) == [emma, tom, emma]
+  other.reload()
+  expect summaries_back(other) == [dorothy, emma, tom, emma]
+}
+
+test "a link works even if the storage is full" {
+  set_time_limit(120s)
+  tab = open_rink()
+  tab.set_storage_full(true)
+  type_name(tab, "Emma")
+  expect summary(open_rink(copy_link(tab), browser: "other")) == emma
+}
