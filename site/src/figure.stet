@@ -78,6 +78,14 @@ pub fn Figure.summary(self) -> Text {
   "{@track.length.to_fixed(0)} m · {edges} · {turns} · {pushes}"
 }
 
+// The summary, and then a line for each row of the list.
+pub fn Figure.lines(self) -> List<Text> {
+  claim result.size == @marks.size + 1
+
+  rows = List.filled_by(@marks.size, i => "{i + 1}. {@marks[i].move.title()}, {@detail(@marks[i])}")
+  [@summary()] + rows
+}
+
 // A few words to go under a move's title.
 pub fn Figure.detail(self, mark: Mark) -> Text {
   match mark.move.action {

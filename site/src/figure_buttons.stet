@@ -9,6 +9,7 @@ import ./show
 
 table Copyable | noun: Str | done: Str {
   link         | "link"    | "Link copied."
+  moves        | "moves"   | "Moves copied."
 }
 
 pub view FigureButtons() {
@@ -27,6 +28,7 @@ pub view FigureButtons() {
 
   <div class="figure-buttons" role="group" aria-label="This figure">
     <FigureButton label="Copy link" on.press={copy_text(:link, link.to(show.drawn))}/>
+    <FigureButton label="Copy moves" on.press={copy_text(:moves, value.lines().join("\n"))}/>
   </div>
   if @refused is some((what, text)) {
     <CopyByHand what={what} text={text} on.close={@refused = none}/>

@@ -1,5 +1,5 @@
-import test_tabs { css, role }
-import ./gestures { open_rink, type_name }
+import test_tabs { css, role, wait }
+import ./gestures { emma, open_rink, type_name }
 import ./lettering
 import ./notation
 
@@ -20,4 +20,32 @@ test "if the browser won't copy, the text is shown" with test_tabs, Copier = Ref
   expect not tab.is_visible(role(:dialog))
     and tab.is_focused("Copy link")
     and tab.is_visible("Pause")
+
+  tab.click("Copy moves")
+  text = tab.value(css("textarea"))
+  expect text.lines().size == 30 and text.starts_with(emma) and not tab.is_visible("Moves copied.")
+  tab.click("Close")
+  expect not tab.is_visible(role(:dialog))
+}
+
+test "the moves are copied while she skates on" with test_tabs {
+  set_time_limit(120s)
+  tab = open_rink()
+  type_name(tab, "Emma")
+  wait(5s)
+  ahead = tab.count(css("li.ahead"))
+  tab.click("Copy moves")
+  expect tab.is_visible("Moves copied.") and tab.is_visible("Pause") and tab.is_disabled("Earlier")
+  expect tab.count(css("li.ahead")) <= ahead < 28
+
+  text = tab.copied() else ""
+  lines = text.split('\n').list()
+  expect lines.size == 30 and lines[0] == emma
+  expect lines[1] == "1. Push from the right foot, from rest"
+  expect lines[2] == "2. Left forward outside, 12.0 m, counterclockwise"
+  expect lines[29] == "29. Right forward inside, 5.6 m, counterclockwise"
+  details = tab.texts(css("li small"))
+  for i, title in tab.texts(css("li .title")) {
+    expect lines[i + 1] == "{i + 1}. {title}, {details[i]}"
+  }
 }
