@@ -116,6 +116,24 @@ pub fn Album.go(edit self, way: Way) -> Bool {
   true
 }
 
+// Removes the figure that's on the ice.
+pub fn Album.forget(edit self) {
+  claim identical(@entries, (old @entries).filter(entry => (old @shown)?.number != entry.number))
+
+  // The one before it takes its place, or else the one after it, or else none.
+  claim if old @can_go(:earlier) {
+    is_next(:earlier, @shown, old self)
+  } else if old @can_go(:later) {
+    is_next(:later, @shown, old self)
+  } else {
+    @shown is none and @entries.is_empty()
+  }
+
+  number = @shown?.number
+  if not @go(:earlier) and not @go(:later) { @shown = none }
+  @entries.retain(entry => number != entry.number)
+}
+
 spec fn lies(way: Way, entry: Entry, from: Entry?) -> Bool {
   here = from else return way == :earlier
   if way == :earlier { entry.number < here.number } else { entry.number > here.number }

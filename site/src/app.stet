@@ -1,4 +1,5 @@
 import router
+import widgets/dialog
 import widgets/toasts
 import ./album { Way }
 import ./copier { BrowserCopier, Copier }
@@ -7,8 +8,13 @@ import ./figure_buttons { FigureButtons }
 import ./link
 import ./move_list { MoveList }
 import ./name_form { NameForm }
+import ./shelf
 import ./show
 import ./stage { Stage }
+
+// Nothing is forgotten unless the person has said yes.
+claim before shelf.erase(_) { dialog.confirm returned true }
+claim never uses Storage.set except [shelf.save, shelf.erase]
 
 with Copier = BrowserCopier {}
 
@@ -46,6 +52,7 @@ view Page() {
       <FigureButtons/>
       <MoveList/>
     </div>
+    <dialog.ConfirmDialog/>
     <toasts.ToastList/>
   </main>
 }

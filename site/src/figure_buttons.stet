@@ -26,9 +26,18 @@ pub view FigureButtons() {
     }
   }
 
+  // A link that's pasted in meanwhile withdraws the question, and nothing else can change the ice.
+  action ask_to_forget() {
+    skip if running
+
+    is_sure = await dialog.confirm("Forget this figure?", detail: "It can't be brought back.", accept: "Forget it", decline: "Keep it", is_destructive: true)
+    if is_sure { show.forget() }
+  }
+
   <div class="figure-buttons" role="group" aria-label="This figure">
     <FigureButton label="Copy link" on.press={copy_text(:link, link.to(show.drawn))}/>
     <FigureButton label="Copy moves" on.press={copy_text(:moves, value.lines().join("\n"))}/>
+    <FigureButton label="Forget" on.press={ask_to_forget()}/>
   </div>
   if @refused is some((what, text)) {
     <CopyByHand what={what} text={text} on.close={@refused = none}/>

@@ -33,6 +33,12 @@ pub fn save(edit kept: Album) {
   }
 }
 
+// Returns false if it's still saved.
+pub fn erase(number: Int) -> Bool {
+  key = key_of(number)
+  Storage.set(:local, key, none) or Storage.get(:local, key) is none
+}
+
 fn key_of(number: Int) -> Text { "{prefix}{number}" }
 
 fn saved_texts() -> List<(Text, Text)> {

@@ -71,6 +71,19 @@ pub fn bring_back(way: Way) {
   if @kept.go(way) { show_finished() }
 }
 
+pub fn forget() {
+  number = @kept.shown?.number else return
+
+  // Two tabs that saved at once may have left an eleventh, which mustn't come back.
+  shelf.save(edit @kept)
+  if shelf.erase(number) {
+    @kept.forget()
+    show_finished()
+  } else {
+    toasts.show("This browser wouldn't forget the figure.", kind: :error)
+  }
+}
+
 fn show_as_new() {
   show_finished()
   if not Window.matches_media("(prefers-reduced-motion: reduce)") { replay() }

@@ -1,0 +1,101 @@
+import test_tabs { BrowserTab, role, wait }
+import ./gestures {
+  appears_finished, copy_link, draw_dash, emma, open_rink, summaries_back, summary, tom, type_name,
+}
+import ./lettering
+import ./notation
+
+with test_tabs
+
+fn forget(tab: BrowserTab) {
+  tab.click("Forget")
+  tab.click("Forget it")
+}
+
+test "Forget asks, and then shows the figure before, or else the one after, or else none" {
+  set_time_limit(120s)
+  tab = open_rink()
+  for name in ["Emma", "Tom", "Ben"] { type_name(tab, name) }
+  ben = summary(tab)
+  tab.click("Earlier")
+  before = tab.screen()
+  tab.click("Forget")
+  expect tab.is_visible("Forget this figure?")
+  tab.click("Keep it")
+  expect tab.screen() == before
+
+  forget(tab)
+  expect summary(tab) == emma and appears_finished(tab)
+  tab.click("Later")
+  expect summary(tab) == ben
+  tab.reload()
+  expect summaries_back(tab) == [ben, emma]
+
+  forget(tab)
+  expect summary(tab) == ben and appears_finished(tab)
+  tab.click("Skate again")
+  forget(tab)
+  expect tab.is_focused("Forget") and tab.stored_keys(:local) == []
+  for _ in 0..2 {
+    expect summary(tab) == "None yet"
+    for label in ["Copy link", "Copy moves", "Forget", "Earlier", "Skate on", "Later"] {
+      expect tab.is_disabled(label)
+    }
+
+    tab.reload()
+  }
+}
+
+test "only one copy of a name is forgotten, even if none could be saved" {
+  set_time_limit(120s)
+  tab = open_rink()
+  tab.set_storage_full(each(false, true))
+  for name in ["Emma", "Tom", "Emma"] { type_name(tab, name) }
+  forget(tab)
+  expect tab.is_disabled("Later") and summaries_back(tab) == [tom, emma]
+}
+
+test "a figure stays on another tab's ice when it's forgotten, and isn't saved again from there" {
+  set_time_limit(120s)
+  first = open_rink()
+  type_name(first, "Emma")
+  second = open_rink(copy_link(first))
+  forget(first)
+  expect summary(second) == emma and second.is_visible("Pause")
+  type_name(second, "Tom")
+  expect summaries_back(second) == [tom] and summary(first) == "None yet"
+  first.reload()
+  expect summaries_back(first) == [tom]
+}
+
+test "two tabs can both be asking about the same figure, and only it goes" {
+  set_time_limit(120s)
+  first = open_rink()
+  for name in ["Emma", "Tom"] { type_name(first, name) }
+  second = open_rink()
+  for tab in [first, second] { tab.click("Forget") }
+  for tab in [first, second] { tab.click("Forget it") }
+  for tab in [first, second] { expect summaries_back(tab) == [emma] }
+  expect first.stored_keys(:local).size == 1
+}
+
+test "a link that's pasted in while it asks isn't forgotten in the figure's place" {
+  set_time_limit(120s)
+  tab = open_rink()
+  type_name(tab, "Emma")
+  tab.click("Forget")
+  tab.visit("/#{notation.write(lettering.write("Tom"))}")
+  wait(1s)
+  expect not tab.is_visible(role(:dialog)) and summaries_back(tab) == [tom, emma]
+}
+
+test "an eleventh figure, which two tabs left by saving at once, doesn't come back" {
+  set_time_limit(120s)
+  tab = open_rink()
+  draw_dash(tab, 2)
+  text = tab.stored(:local, tab.stored_keys(:local)[0])
+  for number in 1..=10 { tab.store(:local, "figure/{number}", text) }
+  forget(tab)
+  tab.reload()
+  expect summaries_back(tab).size == 9
+}
