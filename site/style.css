@@ -64,6 +64,20 @@ canvas {
   user-select: none;
 }
 
+.stage { position: relative }
+
+.invitation {
+  position: absolute;
+  inset: 4% 0 0;
+  display: grid;
+  place-content: center;
+  color: #c9dcf3;
+  font: italic 400 clamp(1.3rem, 4cqw, 2.5rem) / 1.2 var(--font-heading);
+  text-align: center;
+  pointer-events: none;
+  user-select: none;
+}
+
 .controls { display: flex; gap: 0.5rem }
 .play { min-width: 8rem }
 

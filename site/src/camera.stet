@@ -22,6 +22,9 @@ pub fn Camera.project(self, place: Vector, above: F64 = 0.0) -> Vector {
   middle + Vector { x: offset.x, y: -offset.y * depth_scale - above * height_scale } * @scale()
 }
 
+// The meters across the ice that look as long as this many meters upward.
+pub fn depth_like(above: F64) -> F64 { above * height_scale / depth_scale }
+
 pub fn Camera.place_under(self, spot: Vector) -> Vector {
   offset = (spot - middle) / @scale()
   @focus + Vector { x: offset.x, y: -offset.y / depth_scale }

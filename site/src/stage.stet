@@ -41,13 +41,18 @@ task repaint {
 }
 
 pub view Stage() {
-  <canvas
-    role="img"
-    aria-label="The rink"
-    on.mount={attach(element)}
-    on.pointerdown={drawing.begin(event)}
-    on.pointermove={drawing.follow(event)}
-    on.pointerup={drawing.finish(event)}
-    on.pointercancel={drawing.interrupt(event)}
-  ></canvas>
+  <div class="stage">
+    <canvas
+      role="img"
+      aria-label="The rink"
+      on.mount={attach(element)}
+      on.pointerdown={drawing.begin(event)}
+      on.pointermove={drawing.follow(event)}
+      on.pointerup={drawing.finish(event)}
+      on.pointercancel={drawing.interrupt(event)}
+    ></canvas>
+    if drawing.draft is none and show.current is none {
+      <p class="invitation">"Draw your signature here"</p>
+    }
+  </div>
 }

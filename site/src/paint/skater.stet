@@ -4,6 +4,7 @@ import ../body { Body, Joint, Limb, Skate }
 import ../camera { Camera }
 import ../vector { Vector }
 import ./brush
+import ./scenery
 
 const skin = "#f2c9a8"
 const tights = "#dcab8b"
@@ -15,9 +16,16 @@ const hair = "#6b3a24"
 type Easel { pen: CanvasRenderingContext2D, eye: Camera, upward: F64 }
 
 pub fn paint(pen: CanvasRenderingContext2D, eye: Camera, skater: Body) {
+  // The boards reflect nothing. A path keeps its place in the picture when the pen is lifted.
+  brush.lay_on_ice(pen, eye)
+  scenery.trace_boards(pen)
+  pen.restore()
+  pen.save()
+  pen.clip()
   pen.global_alpha = 0.1
   Easel { pen, eye, upward: -0.8 }.paint_body(skater)
-  pen.global_alpha = 1
+  pen.restore()
+
   Easel { pen, eye, upward: 1.0 }.paint_body(skater)
 }
 
