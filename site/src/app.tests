@@ -174,3 +174,31 @@ test "the three buttons fit in a row, and never make the rink move" {
     }
   }
 }
+
+test "the figure's four buttons fit, work by keyboard, and never make the rink move" {
+  set_time_limit(120s)
+  (width, height) = each((320, 568), (800, 390), (1200, 700))
+  tab = open_phone(width, height)
+  labels = ["Copy link", "Save picture", "Copy moves", "Forget"]
+
+  // On an empty rink they do nothing.
+  for label in labels { tab.press_in(label, "enter") }
+  expect tab.copied() is none and tab.downloads().is_empty() and not tab.is_visible(role(:dialog))
+
+  skate_name(tab, "Al")
+  tab.focus("Forget")
+  tab.focus("Later")
+  rink = tab.bounding_box(css("canvas"))
+  for label in labels {
+    tab.press("tab")
+    box = tab.bounding_box(label)
+    expect tab.is_focused(label) and not tab.overflows_horizontally(label)
+    expect box.x >= 0.0 and box.x + box.width <= F64(width) and not box.overlaps(rink)
+    tab.press("enter")
+    expect tab.bounding_box(css("canvas")) == rink
+  }
+
+  tab.press_in("Forget it", "space")
+  expect summary(tab) == "None yet" and tab.bounding_box(css("canvas")) == rink
+  expect tab.copied() is not none and tab.downloads().size == 1
+}

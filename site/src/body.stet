@@ -46,6 +46,13 @@ pub fn body_in(pose: Pose) -> Body {
   }
 }
 
+pub fn Body.joints(self) -> List<Joint> {
+  limbs = @arms + [@skating.leg, @free.leg]
+  blades = [@skating.heel, @skating.toe, @free.heel, @free.toe]
+  trunk = [@waist, @chest, @head, @face, @bun]
+  limbs.flat_map(limb => [limb.root, limb.bend, limb.end]) + blades + trunk + @hem
+}
+
 // Places a point that's given from her own view, as if she stood upright, and tips it into her
 // lean.
 fn joint(pose: Pose, ahead: F64, left: F64, up: F64) -> Joint {

@@ -11,6 +11,9 @@ const middle = Vector { x: 600.0, y: 380.0 }
 pub const depth_scale = 0.88
 const height_scale = 0.8
 
+// A height's reflection in the ice is this many times as high.
+pub const reflected = -0.8
+
 pub data Camera { focus: Vector = Vector {}, zoom: F64 = 1.0 }
 
 // The picture's units in a meter along the rink.
@@ -28,6 +31,12 @@ pub fn depth_like(above: F64) -> F64 { above * height_scale / depth_scale }
 pub fn Camera.place_under(self, spot: Vector) -> Vector {
   offset = (spot - middle) / @scale()
   @focus + Vector { x: offset.x, y: -offset.y / depth_scale }
+}
+
+// The camera whose picture begins at this one's spot `corner`, and spans `across` of its units.
+pub fn Camera.closed_in(self, corner: Vector, across: F64) -> Camera {
+  closer = width / across
+  Camera { focus: @place_under(corner + middle / closer), zoom: @zoom * closer }
 }
 
 expect Camera {}.project(Vector { x: 4.0, y: 5.0 }).distance(Vector { x: 750.0, y: 215.0 }) < 1e-9

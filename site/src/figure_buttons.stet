@@ -5,6 +5,7 @@ import widgets/toasts
 import ./copier { Copier }
 import ./figure { Figure }
 import ./link
+import ./picture
 import ./show
 
 table Copyable | noun: Str | done: Str {
@@ -36,6 +37,7 @@ pub view FigureButtons() {
 
   <div class="figure-buttons" role="group" aria-label="This figure">
     <FigureButton label="Copy link" on.press={copy_text(:link, link.to(show.drawn))}/>
+    <FigureButton label="Save picture" on.press={picture.save(value, show.ice)}/>
     <FigureButton label="Copy moves" on.press={copy_text(:moves, value.lines().join("\n"))}/>
     <FigureButton label="Forget" on.press={ask_to_forget()}/>
   </div>

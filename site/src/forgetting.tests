@@ -38,7 +38,7 @@ test "Forget asks, and then shows the figure before, or else the one after, or e
   expect tab.is_focused("Forget") and tab.stored_keys(:local) == []
   for _ in 0..2 {
     expect summary(tab) == "None yet" and tab.is_visible("Draw your signature here")
-    for label in ["Copy link", "Copy moves", "Forget", "Earlier", "Skate on", "Later"] {
+    for label in ["Copy link", "Save picture", "Copy moves", "Forget", "Earlier", "Later"] {
       expect tab.is_disabled(label)
     }
 

@@ -12,8 +12,9 @@ const rail_width = 0.14
 const lamp_places = [-10.0, -5.0, 0.0, 5.0, 10.0]
 
 pub fn paint(pen: CanvasRenderingContext2D, eye: Camera, scuffs: Int) {
+  // No picture is taller than it's wide.
   pen.fill_style = "#070d18"
-  pen.fill_rect(0, 0, camera.width, camera.height + 1.0)
+  pen.fill_rect(0, 0, camera.width, camera.width)
   paint_near_boards(pen, eye)
   paint_far_boards(pen, eye)
 

@@ -23,7 +23,7 @@ pub fn paint(pen: CanvasRenderingContext2D, eye: Camera, skater: Body) {
   pen.save()
   pen.clip()
   pen.global_alpha = 0.1
-  Easel { pen, eye, upward: -0.8 }.paint_body(skater)
+  Easel { pen, eye, upward: camera.reflected }.paint_body(skater)
   pen.restore()
 
   Easel { pen, eye, upward: 1.0 }.paint_body(skater)
