@@ -32,6 +32,9 @@ const hook_angle = 0.5
 const hopeless_stray = 0.3
 const jog_span = 12
 
+// A chain that gets this many meters from every point has lost its run.
+const lost_stray = 0.28
+
 // A shallow arc can only stand in for a straight line over this many points.
 const longest_span = 80
 
@@ -68,6 +71,34 @@ pub fn arcs_along(
   claim result.all(has_fair_length)
 
   run = runs.without_spurs(drawn)
+  arcs = chain_along(run, starts_sharp, ends_sharp)
+  if stays_beside(arcs, run) { return arcs }
+
+  // A line that shuttles in step with the run's spacing gives a run that stands still. She has to
+  // keep moving for as long as it does, which can take her right off the rink.
+  chain_along(runs.without_lingering(run), starts_sharp, ends_sharp)
+}
+
+fn stays_beside(arcs: [Arc], run: [Vector]) -> Bool {
+  var reached = 0
+  for one in arcs {
+    steps = (one.length / spacing).ceil().to_int_clamped(1)
+    for step in 1..=steps {
+      probe = one.point_at(one.length * F64(step) / F64(steps))
+      if run[reached..].find_where(point => point.distance(probe) <= lost_stray) is some(ahead) {
+        reached += ahead
+      } else {
+        reached = run.find_where(point => point.distance(probe) <= lost_stray) else return false
+      }
+    }
+  }
+
+  true
+}
+
+fn chain_along(run: [Vector], starts_sharp: Bool, ends_sharp: Bool) -> List<Arc> {
+  claim result.all(has_fair_length)
+
   tangents = List.filled_by(run.size, i => tangent(run, i, ends_sharp))
   slots: List<Link?> = List.filled(run.size * lanes, none)
   var search = Search { run, starts_sharp, ends_sharp, tangents, slots }

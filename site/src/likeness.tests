@@ -90,3 +90,12 @@ test "holding her bend into a point doesn't take her off the line" {
   set_time_limit(120s)
   expect_likeness(jerks(each(1530, 12829, 49295, 59536, 63715)))
 }
+
+// A link can hold such a line. The longest of these once took her 350 meters off the rink.
+test "nor does a line that shuttles on the spot, in step with the fit's own points" {
+  set_time_limit(120s)
+  (x, y, steps) = each((0.1, 0.0, 4_000), (0.1, 0.0, 400), (0.2, 0.0, 136), (0.0, 0.2, 137))
+  shuttle = List.filled_by(steps, i => Vector { x, y } * F64(i % 2))
+  expect_likeness(Stroke.through(shuttle))
+  expect_likeness(Stroke.through(line([(-2.0, -1.0)]) + shuttle[..90] + line([(2.0, 1.0)])))
+}

@@ -32,6 +32,9 @@ const spur_share = 0.35
 const deepest_opening_spur = 0.5
 const deepest_closing_spur = 0.29
 
+// A run lingers where it gets less than this many meters on.
+const least_progress = 0.08
+
 pub fn split(line: [Vector]) -> List<List<Vector>> {
   // One run ends, and the next begins, at each sharp point that's found. There are no other cuts.
   spec even = resampled(line)
@@ -167,4 +170,14 @@ fn without_opening_spur(run: [Vector], deepest: F64) -> List<Vector> {
   }
 
   run
+}
+
+// Leaves out each point that has hardly moved on from the last one that's kept, except the end.
+pub fn without_lingering(run: [Vector]) -> List<Vector> {
+  var points: List<Vector> = [run[0]]
+  for point in run[1..run.size - 1] {
+    if point.distance(points[points.size - 1]) >= least_progress { points.push(point) }
+  }
+
+  points + [run[run.size - 1]]
 }
