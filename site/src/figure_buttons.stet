@@ -31,7 +31,13 @@ pub view FigureButtons() {
   action ask_to_forget() {
     skip if running
 
-    is_sure = await dialog.confirm("Forget this figure?", detail: "It can't be brought back.", accept: "Forget it", decline: "Keep it", is_destructive: true)
+    is_sure = await dialog.confirm(
+      "Forget this figure?",
+      detail: "It can't be brought back.",
+      accept: "Forget it",
+      decline: "Keep it",
+      is_destructive: true,
+    )
     if is_sure { show.forget() }
   }
 

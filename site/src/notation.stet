@@ -14,6 +14,10 @@ pub fn write(drawn: Stroke) -> Text { seal.sealed(codec.base64_url(packed(drawn.
 
 // This is none if the text is damaged, or if its line couldn't have been drawn.
 pub fn read(text: [u8]) -> Stroke? {
+  claim if result is some(drawn) {
+    seal.opened(text) is not none and 1.5 <= drawn.length <= 400.0
+  }
+
   bytes = try codec.from_base64_exact(try seal.opened(text), codec.base64_url_safe)
   drawn = try Stroke.retraced(try unpacked(bytes))
   if drawn.length >= figure.shortest { drawn } else { none }

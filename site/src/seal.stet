@@ -17,6 +17,24 @@ pub fn opened(text: [u8]) -> [u8]? {
   body
 }
 
+pub proof fn opens_to_its_body(body: Str) { claim opened(sealed(body)) == some(body.bytes) }
+
+// The head has room for the size of any text that's shorter than this.
+pub proof fn shows_a_cut(text: [u8], size: Int) {
+  require opened(text) is not none and 0 <= size < text.size < 65_536
+  claim opened(text[..size]) is none
+}
+
+pub proof fn shows_a_change(text: [u8], at: Int, byte: u8) {
+  require opened(text) is not none and 0 <= at < text.size and byte != text[at]
+  claim opened(text.with_item_at(at, byte)) is none
+
+  end = text.size - tail_size
+  if head_size <= at < end {
+    crc.crc32_shows_change(0, text[head_size..end], at - head_size, byte)
+  }
+}
+
 fn head_for(body: [u8]) -> Text { codec.hex(u16.wrap(body.size).be_bytes()) }
 
 // This also keeps a link from ending in a dash, which an app that finds links might leave out.
