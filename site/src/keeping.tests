@@ -83,6 +83,16 @@ test "a save that this tab never heard of isn't lost, even if its clock was far 
   expect meters_back(tab) == "4 3 2"
 }
 
+test "a tab that was frozen catches up when it's shown" {
+  set_time_limit(120s)
+  tab = open_rink()
+  draw_dash(tab, 2)
+  tab.hide()
+  tab.store(:local, "figure/1", dash(3.0), is_heard: false)
+  tab.show()
+  expect meters_back(tab) == "2 3"
+}
+
 test "if the storage is full, the page says so once, and works as it did" {
   set_time_limit(120s)
   tab = open_rink()

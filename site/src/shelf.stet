@@ -2,7 +2,7 @@
 import ./album { Album, Entry }
 import ./notation
 
-pub const prefix = "figure/"
+const prefix = "figure/"
 
 // No clock gives a number of more digits than this, and one of more could overflow.
 const most_digits = 18

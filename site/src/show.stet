@@ -1,5 +1,4 @@
 // The figure that's on the ice, and how far its performance has got.
-import storage
 import widgets/toasts
 import ./album { Album, Way }
 import ./figure { compose }
@@ -39,7 +38,13 @@ pub live lit_move = if @pointed_move is none and not @is_playing and not @is_ove
 
 pub live is_over = @distance >= (@current?.track.length else 0.0)
 
-live other_tabs = storage.watch(shelf.prefix, on.outside_change: _ = shelf.load(edit @kept))
+// A tab that's frozen misses other tabs' saves, so this also looks when it comes back.
+task follow_other_tabs {
+  loop {
+    await Window.wait_for(["storage", "visibilitychange", "pageshow"])
+    _ = shelf.load(edit @kept)
+  }
+}
 
 // The page opens on the newest figure.
 pub fn open() {
