@@ -17,8 +17,17 @@ pub fn take_from(address: Str) {
   // A link is taken once, so a reload mustn't find it.
   router.replace(Href.on_this_site(page) else "/")
   if notation.read(written) is some(line) {
+    say_damaged.stop()
     show.receive(line)
   } else {
-    toasts.show("This link is damaged.", kind: :warning, duration: 0s)
+    say_damaged()
   }
+}
+
+// A link may be opened in a tab that's looked at later, so this stays until it's dismissed, or
+// until the next link.
+action say_damaged() {
+  restart if running
+
+  _ = await toasts.show_with_button("This link is damaged.", "OK", kind: :warning, duration: 0s)
 }

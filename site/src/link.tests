@@ -108,6 +108,16 @@ test "a link that's pasted into an open page is taken, and a damaged one doesn't
   expect summaries_back(tab) == [tom, emma]
 }
 
+test "damaged links get one notice, which waits to be read and goes with a good link" {
+  set_time_limit(120s)
+  tab = open_rink("/#one")
+  tab.visit("/#two")
+  wait(1m)
+  expect tab.count(css(".toast")) == 1 and tab.is_visible(damaged)
+  tab.visit(link_to("Tom"))
+  expect not tab.is_visible(damaged) and summary(tab) == tom
+}
+
 test "a link to a figure that's kept shows its newest copy, which keeps its place" {
   set_time_limit(120s)
   tab = open_rink()
