@@ -1,8 +1,8 @@
 import test_tabs { BrowserTab, css, open_blank_tab, wait }
 import ./figure
 import ./gestures {
-  appears_finished, colors_near, copy_link, current_title, draw, emma, open_rink, summaries_back,
-  summary, tom, type_name,
+  appears_finished, colors_near, copy_link, current_title, draw, emma, is_silver, open_rink,
+  summaries_back, summary, tom, type_name,
 }
 import ./lettering
 import ./shapes { line }
@@ -59,11 +59,12 @@ test "the longest and the shortest stroke come back the same, by a reload or a l
   is_long = each(true, false)
   corners = line([(-15.5, -10.0), (15.5, -10.0), (15.5, 10.0), (-15.5, 10.0)])
   places = if is_long { corners.repeat(6) } else { line([(0.0, 0.0), (1.52, 0.0)]) }
-  probes = line([(0.7, 0.0), (-5.0, 0.0), (3.0, 6.96), (3.0, -6.96)])
+  probes = line([(0.7, 0.0), (3.0, 7.4), (3.0, -7.4)])
   tab = open_rink()
   tab.set_reduced_motion(true)
   draw(tab, places)
   expect summary(tab).starts_with(if is_long { "400 m" } else { "2 m" })
+  expect probes.any(place => is_silver(tab, place.x, place.y))
   (drawn, address) = (likeness_of(tab, probes), copy_link(tab))
   tab.reload()
   expect likeness_of(tab, probes) == drawn
