@@ -23,7 +23,7 @@ It's written in Stet, whose pages are experimental. It has been tried only in Ch
 | She coasts to her stop, and never stops short. | She makes no push 2.5 m or less from the end if no turn comes after it, and she'd still be moving at the end without it. Only then does she drop below 2 m/s, and from there she stays on the same foot. She's still moving at the end of every leg. | That the performance reaches the end. |
 | Only “Forget” or ten newer figures lose a figure. | In a tab's list, a new stroke goes after the newest, and only an eleventh drops one, the oldest. Taking in what's saved leaves a figure out only for ten newer ones, and doesn't change the ice. A step goes to the next stroke back or on, wherever there is one, and changes none of them. Forgetting removes just the one on the ice, and shows the one before, or else the one after, or else none. The call that erases it is made only after a yes. | Reading and writing the browser's storage, and clearing old figures out of it. That the page keeps each figure's stroke and no other, and what the buttons do. |
 | A figure comes back just as it was. | A link's stroke is matched with its newest copy in the list, if there is one. | That a stroke is read back exactly and gives the same figure, and that its link is under 16,000 characters. |
-| No link, and nothing that was saved, shows a figure that breaks her rules. | A figure's text is refused if it's cut short, or if any one of its bytes is changed. A stroke that's read has a recorded length of 1.5 to 400 m. The claims above hold for any stroke. | Measuring that length, and refusing a line that's outside the boards or whose steps are too small. That a forged line doesn't panic, and what the page says. |
+| No link, and nothing that was saved, shows a figure that breaks her rules. | A figure's text is refused if any one of its bytes is changed, or if it's cut short from less than 64 KB. A stroke that's read has a recorded length of 1.5 to 400 m. The claims above hold for any stroke. | Measuring that length, and refusing a line that's outside the boards or whose steps are too small. That a forged line doesn't panic, and what the page says. |
 | The picture has the whole figure. | | Its frame, its size, and that it's the same wherever she is and on any screen. What's painted in it has only been looked at. |
 
 The proofs are about calls that return. That none panics is only tested. Two things that they rest on are checked on every call, which panics if one is false: that the fit found arcs for each run, and that her blade is between 4 cm and about 200 m from her arc's center.
