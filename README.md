@@ -1,6 +1,6 @@
 # Written by a Skater
 
-Draw a signature on the rink in one stroke, or type a name. The page refits it as circular arcs and turns, and a skater performs it, leaving a silver tracing and a list of her moves. Point at a move or tab to it to light its mark, or click it to take her there. The button under the rink pauses her, sends her on, or starts her again. “Earlier” and “Later”, beside it, step through the last ten figures. Escape gives up a stroke.
+Draw a signature on the rink in one stroke, or type a name. The page refits it as circular arcs and turns, and a skater performs it, leaving a silver tracing and a list of her moves. Point at a move or tab to it to light its mark, or click it to take her there. The button under the rink pauses her, sends her on, or starts her again. “Earlier” and “Later”, beside it, step through the last ten figures. Escape gives up a stroke. “Ice” chooses fresh ice, worn ice or a pond.
 
 The figures are kept in the browser. “Copy link”, “Save picture”, “Copy moves” and “Forget” act on the one that's on the ice.
 
@@ -47,13 +47,23 @@ The fit is a search, so its limits, and that she holds her bend beside a point, 
 - The performance lingers over turns, and she's drawn larger than life.
 - A stroke is 1.5 to 400 meters long, and one that would be longer is ended there. A typed name has up to ten letters, from A to Z, and may have spaces too.
 
+## The ice
+
+- Each meter takes 0.4 m²/s² from the square of her speed on fresh ice, 0.9 on worn ice and 1.8 on the pond. That changes her pushes and her feet, and never her line.
+- “Ice” always shows the ice that the rink has, and a new stroke or name is skated on that. A page that opens empty has worn ice. Forgetting the last figure leaves the ice as it is.
+- Choosing another ice puts the figure that's there on it, in the same place in the list, and shows it as a new one is shown. On an empty rink it changes only the ice. Choosing the same ice does nothing.
+- Each figure has its own ice, which is kept with it and sent in its link. “Earlier”, “Later”, “Forget”, a reload and a link all give the rink the ice of the figure that they show. Figures and links from before there was a choice are on worn ice.
+- A tab that's showing the same figure keeps the ice that it had until the figure is left. The last choice in any tab is the one that's kept, and none brings back a figure that was forgotten or dropped.
+- If the browser won't save a choice, the page says that figures won't be kept. The figure has its new ice in that tab, and is still kept on its old one.
+- Fresh ice is bright blue and unmarked, worn ice is dark blue and faintly scuffed, and the pond is gray-green, rough and heavily scuffed. A saved picture has the rink's ice.
+
 ## Keeping and sending
 
 - The last ten figures outlast a reload and a closed browser, and the page opens on the newest, finished. All of a browser's tabs share one list, in the order that the figures were made, even if the clock is set back.
 - No tab changes what's on another's ice. A figure that's forgotten or dropped in another tab stays on the ice until it's left, and “Earlier” and “Later” go on from where it was.
-- If the browser won't save, the page says so, and keeps the figure in that tab alone. It tries again whenever a figure is made or forgotten, and drops no older one from the browser until that works.
+- If the browser won't save, the page says so, and keeps the figure in that tab alone. It tries again whenever a figure is made, forgotten or put on another ice, and drops no older one from the browser until that works.
 - Each figure is saved apart. If one can't be read, the page says so and opens on the others, or empty if there are none. What can't be read is cleared away when a figure is next saved or forgotten.
-- A link holds the stroke itself, after the `#`, in fewer than 16,000 letters, digits, `-` and `_`. Opening it, or pasting it into an open page, makes a new figure. If the same stroke is already kept, its newest copy is performed and keeps its place. The link is then taken out of the address, so a reload doesn't open it again.
+- A link holds the stroke itself and its ice, after the `#`, in fewer than 16,000 letters, digits, `-` and `_`. Opening it, or pasting it into an open page, makes a new figure. If the same stroke is already kept on the same ice, its newest copy is performed and keeps its place. On another ice it's another figure. The link is then taken out of the address, so a reload doesn't open it again.
 - Anything else after the `#` gets “This link is damaged.”, and changes nothing. So does a line that couldn't have been drawn: one that's too short, too long, nearer to the boards than she may skate, or in steps under 8 cm.
 - The picture is signature.png, 2,400 pixels wide. It has the finished tracing, her closing pose and her reflection, with a small margin and no mark lit. It takes in at least 8 m across, and is never taller than it's wide.
 - “Copy moves” copies the summary, and then a line for each row. If the browser refuses either copy, the text is shown in a dialog. Copying and saving a picture don't interrupt her.
@@ -66,7 +76,7 @@ The fit is a search, so its limits, and that she holds her bend beside a point, 
 - Figures are kept in one browser, for as long as it keeps the site's data. One that's killed may lose its last minute of saves.
 - A link holds the stroke and not the arcs, so a later change to the fit would change the figures in links that have been sent. Anyone can make a link, since its checksum only guards against accidents.
 - A round bend with a radius under about 0.2 m counts as a hairpin, so the humps of very small letters get turns. Ten m's have 38 turns, where the letters have 20 points.
-- The page offers only worn ice and the whole rink, though the rules have fresh ice and a pond too, and the camera can zoom.
+- The page offers only the whole rink, though the camera can zoom.
 
 ## Stet's parts
 
