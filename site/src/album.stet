@@ -1,4 +1,5 @@
-// The strokes of the latest figures, and the one that's on this tab's ice.
+// The latest figures, each a stroke and its ice, and the one that's on this tab's rink.
+import ./speed { Ice }
 import ./stroke { Stroke }
 
 const capacity = 10
@@ -9,10 +10,16 @@ pub table Way | label: Str {
 }
 
 // A later figure has a higher number, whichever tab it was made in.
-pub data Entry { number: Int, stroke: Stroke, is_saved: Bool = false }
+pub data Entry { number: Int, stroke: Stroke, ice: Ice, is_saved: Bool = false }
 
 // `shown` needn't be among the entries, since another tab may have dropped it.
-pub type Album { pub readonly entries: List<Entry> = [], pub readonly shown: Entry? = none }
+pub type Album {
+  pub readonly entries: List<Entry> = [],
+  pub readonly shown: Entry? = none,
+  pub readonly ice: Ice = :worn,
+}
+  // The rink always has the ice of the figure that's on it.
+  claim if @shown is some(entry) { entry.ice == @ice }
   claim @entries.size <= 10
   claim every later in 0..@entries.size {
     every earlier in 0..later { @entries[earlier].number < @entries[later].number }
@@ -32,34 +39,47 @@ pub fn Album.is_saved(self) -> Bool { @entries.all(entry => entry.is_saved) }
 
 // It's numbered by the clock's `now`, unless that has been set back. `jitter` keeps apart two tabs
 // that each add one before they've heard of the other's.
-pub fn Album.add(edit self, take line: Stroke, now: Int, jitter: Size) {
+pub fn Album.add(edit self, take line: Stroke, ice: Ice, now: Int, jitter: Size) {
   // It goes after the newest, whichever was on the ice, and only an eleventh drops one, the oldest.
   spec dropped = if old @entries.size == 10 { 1 } else { 0 }
   claim @shown is some(added)
     and identical(added.stroke, line)
+    and added.ice == ice
     and not added.is_saved
     and identical(@entries, (old @entries)[dropped..] + [added])
 
-  entry = Entry { number: max(now, (@entries.last()?.number else 0) + 1) + jitter, stroke: line }
+  number = max(now, (@entries.last()?.number else 0) + 1) + jitter
+  entry = Entry { number, stroke: line, ice }
   if @entries.size == capacity { _ = @entries.remove(0) }
   @entries.push(entry)
+  @show(entry)
+}
+
+fn Album.show(edit self, take entry: Entry) {
+  @ice = entry.ice
   @shown = entry
 }
 
-// Shows the newest copy of this line, and returns false if there's none.
-pub fn Album.go_to_copy(edit self, line: Stroke) -> Bool {
-  claim result == @entries.any(entry => entry.stroke.points == line.points)
+// Shows the newest copy of this line on this ice, and returns false if there's none.
+pub fn Album.go_to_copy(edit self, line: Stroke, ice: Ice) -> Bool {
+  claim result == @entries.any(entry => is_copy(entry, line, ice))
   claim if result {
     @shown is some(found)
-      and found.stroke.points == line.points
+      and is_copy(found, line, ice)
       and @entries.any(entry => identical(entry, found))
-      and @entries.all(entry => entry.number <= found.number or entry.stroke.points != line.points)
+      and @entries.all(entry => entry.number <= found.number or not is_copy(entry, line, ice))
   }
 
   claim identical(@entries, old @entries)
 
-  @shown = @entries.last_where(entry => entry.stroke.points == line.points) else return false
+  newest = @entries.last_where(entry => entry.ice == ice and entry.stroke.points == line.points)
+    else return false
+  @show(newest)
   true
+}
+
+spec fn is_copy(entry: Entry, line: Stroke, ice: Ice) -> Bool {
+  entry.stroke.points == line.points and entry.ice == ice
 }
 
 // Joins all that the browser has saved, for any tab, with what only this tab has.
@@ -71,7 +91,7 @@ pub fn Album.take_in(edit self, saved: [Entry]) {
   claim every entry in @entries { offered.any(other => identical(entry, other)) }
 
   // Another tab never changes what's on the ice.
-  claim identical(@shown, old @shown)
+  claim identical(@shown, old @shown) and @ice == old @ice
 
   all = saved + @entries.filter(entry => not entry.is_saved)
   @entries.clear()
@@ -112,7 +132,7 @@ pub fn Album.go(edit self, way: Way) -> Bool {
   // Looking through the figures never loses or changes one.
   claim identical(@entries, old @entries)
 
-  @shown = @neighbor(way) else return false
+  @show(@neighbor(way) else return false)
   true
 }
 
@@ -126,7 +146,7 @@ pub fn Album.forget(edit self) {
   } else if old @can_go(:later) {
     is_next(:later, @shown, old self)
   } else {
-    @shown is none and @entries.is_empty()
+    @shown is none and @entries.is_empty() and @ice == old @ice
   }
 
   number = @shown?.number

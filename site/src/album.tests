@@ -5,6 +5,8 @@ fn numbered(number: Int) -> Stroke {
   Stroke.through(line([(0.0, 0.0), (2.0, F64(number) / 20.0)]))
 }
 
+fn ice_of(number: Int) -> Ice { Ice.all[number % 3] }
+
 // The clock may say anything.
 type Step = make(i8) | go(Way)
 type Steps = List<Step> where it.size <= 100
@@ -14,7 +16,7 @@ test "an album agrees with a count of all the figures that were made" (steps: St
   for _ in 0..each(0, 9) {
     made += 1
     shown = made
-    album.add(numbered(made), 100, 0)
+    album.add(numbered(made), ice_of(made), 100, 0)
   }
 
   for step in steps {
@@ -22,7 +24,7 @@ test "an album agrees with a count of all the figures that were made" (steps: St
       :make(now) => {
         made += 1
         shown = made
-        album.add(numbered(made), now, 0)
+        album.add(numbered(made), ice_of(made), now, 0)
       }
       :go(way) => {
         wanted = if way == :earlier { shown - 1 } else { shown + 1 }
@@ -34,18 +36,19 @@ test "an album agrees with a count of all the figures that were made" (steps: St
     }
 
     expect album.current() == (if made == 0 { Stroke() } else { numbered(shown) })
+    expect album.ice == (if made == 0 { Ice.worn } else { ice_of(shown) })
   }
 }
 
 fn saved(numbers: [Int]) -> List<Entry> {
-  numbers.map(number => Entry { number, stroke: numbered(number), is_saved: true })
+  numbers.map(number => Entry { number, stroke: numbered(number), ice: :worn, is_saved: true })
 }
 
 fn numbers_in(album: Album) -> List<Int> { album.entries.map(entry => entry.number) }
 
 test "what's saved joins what isn't, in order, and the newest ten are kept" {
   var album = Album()
-  album.add(numbered(5), 5, 0)
+  album.add(numbered(5), :worn, 5, 0)
   album.take_in(saved([12, 1, 7, 3, 2, 11, 4, 9, 10, 6, 8]))
   expect numbers_in(album) == [3, 4, 5, 6, 7, 8, 9, 10, 11, 12] and not album.is_saved()
   album.take_in(saved([5, 7]))

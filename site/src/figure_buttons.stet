@@ -42,7 +42,7 @@ pub view FigureButtons() {
   }
 
   <div class="figure-buttons" role="group" aria-label="This figure">
-    <FigureButton label="Copy link" on.press={copy_text(:link, link.to(show.drawn))}/>
+    <FigureButton label="Copy link" on.press={copy_text(:link, link.to(show.drawn, show.ice))}/>
     <FigureButton label="Save picture" on.press={picture.save(value, show.ice)}/>
     <FigureButton label="Copy moves" on.press={copy_text(:moves, value.lines().join("\n"))}/>
     <FigureButton label="Forget" on.press={ask_to_forget()}/>

@@ -15,7 +15,7 @@ test "if the browser won't copy, the text is shown" with test_tabs, Copier = Ref
   type_name(tab, "Emma")
   tab.press_in("Copy link", "enter")
   expect tab.is_focused(css("textarea")) and not tab.is_visible("Link copied.")
-  expect tab.value(css("textarea")).ends_with("/#{notation.write(lettering.write("Emma"))}")
+  expect tab.value(css("textarea")).ends_with("/#{notation.write(lettering.write("Emma"), :worn)}")
   tab.press("escape")
   expect not tab.is_visible(role(:dialog))
     and tab.is_focused("Copy link")

@@ -84,7 +84,7 @@ test "a link that's pasted in while it asks isn't forgotten in the figure's plac
   tab = open_rink()
   type_name(tab, "Emma")
   tab.click("Forget")
-  tab.visit("/#{notation.write(lettering.write("Tom"))}")
+  tab.visit("/#{notation.write(lettering.write("Tom"), :worn)}")
   wait(1s)
   expect not tab.is_visible(role(:dialog)) and summaries_back(tab) == [tom, emma]
 }

@@ -4,6 +4,8 @@ import ./shapes { line }
 import ./vector { Vector }
 
 pub const emma = "76 m · 17 edges · 6 turns · 6 pushes"
+pub const emma_on_fresh = "76 m · 15 edges · 6 turns · 4 pushes"
+pub const emma_on_pond = "76 m · 22 edges · 6 turns · 11 pushes"
 pub const tom = "83 m · 17 edges · 8 turns · 6 pushes"
 
 pub fn open_rink(address: Str = "/", browser: Str = "tab") -> BrowserTab {

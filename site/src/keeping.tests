@@ -17,7 +17,7 @@ fn meters_back(tab: BrowserTab) -> Text {
 }
 
 fn dash(meters: F64) -> Text {
-  notation.write(Stroke.through(line([(0.0, 0.0), (meters, 0.0)])))
+  notation.write(Stroke.through(line([(0.0, 0.0), (meters, 0.0)])), :worn)
 }
 
 test "after a reload the newest figure is on the ice, finished, and the others are before it" {

@@ -4,10 +4,11 @@ import router
 import widgets/toasts
 import ./notation
 import ./show
+import ./speed { Ice }
 import ./stroke { Stroke }
 
-pub fn to(drawn: Stroke) -> Text {
-  "{window.location.origin}{window.location.pathname}#{notation.write(drawn)}"
+pub fn to(drawn: Stroke, ice: Ice) -> Text {
+  "{window.location.origin}{window.location.pathname}#{notation.write(drawn, ice)}"
 }
 
 pub fn take_from(address: Str) {
@@ -16,9 +17,9 @@ pub fn take_from(address: Str) {
 
   // A link is taken once, so a reload mustn't find it.
   router.replace(Href.on_this_site(page) else "/")
-  if notation.read(written) is some(line) {
+  if notation.read(written) is some((line, ice)) {
     say_damaged.stop()
-    show.receive(line)
+    show.receive(line, ice)
   } else {
     say_damaged()
   }

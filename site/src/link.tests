@@ -1,8 +1,8 @@
 import test_tabs { BrowserTab, css, open_blank_tab, wait }
 import ./figure
 import ./gestures {
-  appears_finished, colors_near, copy_link, current_title, draw, emma, is_silver, open_rink,
-  summaries_back, summary, tom, type_name,
+  appears_finished, colors_near, copy_link, current_title, draw, emma, emma_on_fresh, emma_on_pond,
+  is_silver, open_rink, summaries_back, summary, tom, type_name,
 }
 import ./lettering
 import ./shapes { line }
@@ -13,7 +13,7 @@ with test_tabs
 const damaged = "This link is damaged."
 const dorothy = "101 m · 28 edges · 15 turns · 9 pushes"
 
-fn link_to(name: Str) -> Text { "/#{notation.write(lettering.write(name))}" }
+fn link_to(name: Str, ice: Ice = :worn) -> Text { "/#{notation.write(lettering.write(name), ice)}" }
 
 fn is_starting(tab: BrowserTab) -> Bool {
   tab.is_visible("Pause")
@@ -83,7 +83,8 @@ test "a damaged link is named as such, and changes nothing" {
   whole = link_to("Dorothy")
   middle = whole.size / 2
   changed = "{whole[..middle]}{if whole[middle] == 'A' { "B" } else { "A" }}{whole[middle + 1..]}"
-  too_short = notation.write(Stroke.through(line([(0.0, 0.0), (figure.shortest - 0.01, 0.0)])))
+  too_short =
+    notation.write(Stroke.through(line([(0.0, 0.0), (figure.shortest - 0.01, 0.0)])), :worn)
   for address in ["{whole[..whole.size - 1]}", changed, "/#{too_short}", "/#%é"] {
     opened = open_rink(address)
     expect opened.is_visible(damaged) and summary(opened) == emma and appears_finished(opened)
@@ -135,4 +136,18 @@ test "a link works even if the storage is full" {
   tab.set_storage_full(true)
   type_name(tab, "Emma")
   expect summary(open_rink(copy_link(tab), browser: "other")) == emma
+}
+
+test "a link has its own ice, and the same stroke on another ice is another figure" {
+  set_time_limit(120s)
+  tab = open_rink()
+  type_name(tab, "Emma")
+  for ice in [Ice.pond, Ice.fresh, Ice.pond] {
+    tab.visit(link_to("Emma", ice: ice))
+    expect is_starting(tab) and copy_link(tab) == link_to("Emma", ice: ice)
+  }
+
+  expect summaries_back(tab) == [emma_on_pond, emma]
+  tab.reload()
+  expect summaries_back(tab) == [emma_on_fresh, emma_on_pond, emma]
 }

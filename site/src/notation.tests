@@ -3,41 +3,58 @@ import ./motion
 import ./shapes { along_the_boards, jumping, line, scribble }
 import ./vector { Vector }
 
-fn expect_read_back(drawn: Stroke) {
-  text = write(drawn)
+fn expect_read_back(drawn: Stroke, ice: Ice) {
+  text = write(drawn, ice)
   expect text.size < 16_000
   expect text.bytes.all(byte => byte is 'a'..='z' | 'A'..='Z' | '0'..='9' | '-' | '_')
-  expect read(text)?.points == (if drawn.length >= 1.5 { some(drawn.points) } else { none })
+  expect points_in(text) == (if drawn.length >= 1.5 { some((drawn.points, ice)) } else { none })
 }
 
-test "a stroke is read back as it was written" (seed: u16, jumps: List<(i8, i8)>) {
-  expect_read_back(scribble(seed))
-  expect_read_back(along_the_boards(seed))
-  for scale in [0.001, 0.02, 0.2] { expect_read_back(jumping(jumps, scale)) }
+fn points_in(text: Str) -> (List<Vector>, Ice)? {
+  (drawn, ice) = try read(text)
+  (drawn.points, ice)
+}
+
+test "a stroke and its ice are read back as they were written" (
+  seed: u16,
+  jumps: List<(i8, i8)>,
+  ice: Ice,
+) {
+  expect_read_back(scribble(seed), ice)
+  expect_read_back(along_the_boards(seed), ice)
+  for scale in [0.001, 0.02, 0.2] { expect_read_back(jumping(jumps, scale), ice) }
 }
 
 test "and gives the same figure, however long or short it is" {
   drawn = each(along_the_boards(1), Stroke.through(line([(0.001, -0.001), (-1.5, -0.001)])))
-  again = read(write(drawn)) else panic("it was refused")
-  expect figure.compose(drawn, :worn) is not none
-  expect figure.compose(again, :worn) == figure.compose(drawn, :worn)
+  ice = each(Ice.fresh, Ice.worn, Ice.pond)
+  (again, its_ice) = read(write(drawn, ice)) else panic("it was refused")
+  expect figure.compose(drawn, ice) is not none
+  expect figure.compose(again, its_ice) == figure.compose(drawn, ice)
 }
 
 test "400 meters of the shortest steps that take two, three or four bytes fit in a link" {
   (x, y, steps) = each((0.08, 0.0, 5_000), (0.64, 0.0, 625), (0.65, 0.65, 436))
   drawn = Stroke.through(List.filled_by(6_000, i => Vector { x, y } * F64(i % 2)))
   expect drawn.is_full() and drawn.points.size > steps
-  expect_read_back(drawn)
-  expect write(drawn).size < 13_400
+  for ice in Ice.all {
+    expect_read_back(drawn, ice)
+    expect write(drawn, ice).size < 13_400
+  }
 }
 
-// This was worked out apart from the code.
+// These were worked out apart from the code.
 test "a link that has been sent can still be read" {
-  expect read("000c8HyoewDoBwp9a20b6919")?.points == line([(-4.0, -6.0), (-4.0, 4.0), (-3.9, 3.97)])
+  (text, ice) = each(
+    ("000c8HyoewDoBwp9a20b6919", Ice.worn),
+    ("000e8HyoewDoBwp9AQ1bb9df36", Ice.fresh),
+    ("000e8HyoewDoBwp9Agd4034aaf", Ice.pond),
+  )
+  expect points_in(text) == some((line([(-4.0, -6.0), (-4.0, 4.0), (-3.9, 3.97)]), ice))
 }
 
 test "a text that's cut short, or has one character changed or added, is refused" {
-  text = write(lettering.write("Al"))
+  text = write(lettering.write("Al"), each(Ice.fresh, Ice.worn, Ice.pond))
   for i in 0..text.size {
     expect read(text[..i]) is none and read(text[i + 1..]) is none
     for other in "Aa0f-_=#% é".chars {
@@ -69,9 +86,16 @@ test "steps that overflow, or stop halfway, are refused" {
   expect read(forged(packed([Spot {}, Spot { x: 500 }]) + [9])) is none
 }
 
+test "an ice that there isn't is refused" {
+  steps = packed([Spot {}, Spot { x: 500 }])
+  for byte in 0..=255 {
+    expect (read(forged(steps + [u8(byte)])) is none) == (byte is not 1 | 2)
+  }
+}
+
 fn expect_skated(text: Str) {
-  drawn = read(text) else return
-  shown = figure.compose(drawn, :worn) else panic("it's too short")
+  (drawn, ice) = read(text) else return
+  shown = figure.compose(drawn, ice) else panic("it's too short")
   for mark in shown.marks {
     expect motion.pose_at(shown.track, mark.start).edge == mark.move.edge
   }
@@ -85,9 +109,9 @@ test "whatever is forged is either refused or skated" (bytes: [u8; 24]) {
 }
 
 // No hand is this regular, and the fit's evenly spaced points may fall on one another.
-test "so is a line that goes round and round a few spots" (spots: [(u8, u8); 4]) {
+test "so is a line that goes round and round a few spots" (spots: [(u8, u8); 4], ice: Ice) {
   set_time_limit(120s)
   (period, grid) = each((2, 0.1), (3, 0.05), (4, 0.03))
   cycle = spots.map(((x, y)) => Vector { x: F64(x % 8), y: F64(y % 8) } * grid)
-  expect_skated(write(Stroke.through(List.filled_by(24, i => cycle[i % period]))))
+  expect_skated(write(Stroke.through(List.filled_by(24, i => cycle[i % period])), ice))
 }

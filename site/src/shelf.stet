@@ -20,7 +20,7 @@ pub fn save(edit kept: Album) {
     if entry.is_saved { continue }
 
     // Reading it back shows whether this worked.
-    _ = Storage.set(:local, key_of(entry.number), notation.write(entry.stroke))
+    _ = Storage.set(:local, key_of(entry.number), notation.write(entry.stroke, entry.ice))
   }
 
   texts = saved_texts()
@@ -51,5 +51,6 @@ fn entry_in(saved: (Text, Text)) -> Entry? {
   digits = try key.strip_prefix(prefix)
   number = try digits.parse_digits(10)
   if digits.size > most_digits or key != key_of(number) { return none }
-  Entry { number, stroke: try notation.read(text), is_saved: true }
+  (stroke, ice) = try notation.read(text)
+  Entry { number, stroke, ice, is_saved: true }
 }

@@ -8,7 +8,6 @@ import ./speed { Ice }
 import ./stroke { Stroke }
 
 pub var kept = Album()
-pub var ice = Ice.worn
 pub var distance = 0.0
 pub var is_playing = false
 
@@ -22,6 +21,7 @@ pub var showings = 0
 pub var pointed_move: Int? = none
 
 pub live drawn = @kept.current()
+pub live ice = @kept.ice
 pub live current = compose(@drawn, @ice)
 pub live current_move = @current?.move_at(@distance) else 0
 
@@ -55,10 +55,12 @@ pub fn open() {
   bring_back(:earlier)
 }
 
-pub fn perform(take line: Stroke) {
+pub fn perform(take line: Stroke) { add(line, @ice) }
+
+fn add(take line: Stroke, ice: Ice) {
   _ = shelf.load(edit @kept)
   was_saved = @kept.is_saved()
-  @kept.add(line, Clock.now().ms() * 1_000, Random.below(1_000))
+  @kept.add(line, ice, Clock.now().ms() * 1_000, Random.below(1_000))
   show_as_new()
   shelf.save(edit @kept)
   if was_saved and not @kept.is_saved() {
@@ -67,9 +69,9 @@ pub fn perform(take line: Stroke) {
 }
 
 // A figure that comes by a link isn't added if it's already kept.
-pub fn receive(take line: Stroke) {
+pub fn receive(take line: Stroke, ice: Ice) {
   _ = shelf.load(edit @kept)
-  if @kept.go_to_copy(line) { show_as_new() } else { perform(line) }
+  if @kept.go_to_copy(line, ice) { show_as_new() } else { add(line, ice) }
 }
 
 pub fn bring_back(way: Way) {
