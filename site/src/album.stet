@@ -10,7 +10,10 @@ pub table Way | label: Str {
 }
 
 // A later figure has a higher number, whichever tab it was made in.
-pub data Entry { number: Int, stroke: Stroke, ice: Ice, is_saved: Bool = false }
+// `saved_on` is the ice that the browser has it on, if it has it at all.
+pub data Entry { number: Int, stroke: Stroke, ice: Ice, saved_on: Ice? = none }
+
+pub fn Entry.is_saved(self) -> Bool { @saved_on == @ice }
 
 // `shown` needn't be among the entries, since another tab may have dropped it.
 pub type Album {
@@ -35,7 +38,7 @@ pub fn Album.current(self) -> Stroke {
 }
 
 pub fn Album.has(self, number: Int) -> Bool { @entries.any(entry => entry.number == number) }
-pub fn Album.is_saved(self) -> Bool { @entries.all(entry => entry.is_saved) }
+pub fn Album.is_saved(self) -> Bool { @entries.all(entry => entry.is_saved()) }
 
 // It's numbered by the clock's `now`, unless that has been set back. `jitter` keeps apart two tabs
 // that each add one before they've heard of the other's.
@@ -45,7 +48,7 @@ pub fn Album.add(edit self, take line: Stroke, ice: Ice, now: Int, jitter: Size)
   claim @shown is some(added)
     and identical(added.stroke, line)
     and added.ice == ice
-    and not added.is_saved
+    and added.saved_on is none
     and identical(@entries, (old @entries)[dropped..] + [added])
 
   number = max(now, (@entries.last()?.number else 0) + 1) + jitter
@@ -58,6 +61,34 @@ pub fn Album.add(edit self, take line: Stroke, ice: Ice, now: Int, jitter: Size)
 fn Album.show(edit self, take entry: Entry) {
   @ice = entry.ice
   @shown = entry
+}
+
+// Changes the rink's ice, and that of any figure on it. Returns false if the rink had it already.
+pub fn Album.choose_ice(edit self, ice: Ice) -> Bool {
+  claim @ice == ice and result == (old @ice != ice)
+  claim if not result { identical(self, old self) }
+  claim if old @shown is some(entry) {
+    identical(@shown, some(Entry { ..entry, ice }))
+  } else {
+    @shown is none
+  }
+
+  // No figure is added, lost or moved, and nothing changes but that one's ice.
+  claim @entries.size == old @entries.size
+  claim every i, entry in old @entries {
+    is_chosen_for = result and (old @shown)?.number == entry.number
+    identical(@entries[i], if is_chosen_for { Entry { ..entry, ice } } else { entry })
+  }
+
+  if ice == @ice { return false }
+  @ice = ice
+  edit shown = @shown else return true
+  shown.ice = ice
+  if @entries.find_where(entry => entry.number == shown.number) is some(place) {
+    @entries[place].ice = ice
+  }
+
+  true
 }
 
 // Shows the newest copy of this line on this ice, and returns false if there's none.
@@ -84,7 +115,9 @@ spec fn is_copy(entry: Entry, line: Stroke, ice: Ice) -> Bool {
 
 // Joins all that the browser has saved, for any tab, with what only this tab has.
 pub fn Album.take_in(edit self, saved: [Entry]) {
-  spec offered = saved + (old @entries).filter(entry => not entry.is_saved)
+  // A figure that was saved and has gone isn't offered, even if its ice has been changed here.
+  spec offered = saved.map(entry => (old self).as_chosen(entry))
+    + (old @entries).filter(entry => entry.saved_on is none)
 
   // Only ten newer figures leave one out, and nothing else gets in.
   claim every entry in offered { @accounts_for(entry.number) }
@@ -93,9 +126,22 @@ pub fn Album.take_in(edit self, saved: [Entry]) {
   // Another tab never changes what's on the ice.
   claim identical(@shown, old @shown) and @ice == old @ice
 
-  all = saved + @entries.filter(entry => not entry.is_saved)
+  all = saved.map(entry => @as_chosen(entry)) + @entries.filter(entry => entry.saved_on is none)
   @entries.clear()
   for entry in all { @insert(entry) }
+}
+
+// An ice that was chosen here and couldn't be saved stands, until another tab saves a later choice.
+fn Album.as_chosen(self, saved: Entry) -> Entry {
+  claim identical(result, Entry { ..saved, ice: result.ice })
+  claim (result.ice != saved.ice) == @entries.any(
+    own => own.number == saved.number and own.saved_on == saved.ice and not own.is_saved()
+  )
+  claim result.ice == saved.ice
+    or @entries.any(own => own.number == saved.number and own.ice == result.ice)
+
+  own = @entries.first_where(entry => entry.number == saved.number) else return saved
+  if own.saved_on == saved.ice { Entry { ..saved, ice: own.ice } } else { saved }
 }
 
 spec fn Album.accounts_for(self, number: Int) -> Bool {

@@ -8,14 +8,17 @@ fn numbered(number: Int) -> Stroke {
 fn ice_of(number: Int) -> Ice { Ice.all[number % 3] }
 
 // The clock may say anything.
-type Step = make(i8) | go(Way)
+type Step = make(i8) | go(Way) | choose(Ice)
 type Steps = List<Step> where it.size <= 100
 
 test "an album agrees with a count of all the figures that were made" (steps: Steps) {
+  // This has the empty rink's ice, and then each figure's.
+  var ices: List<Ice> = [:worn]
   var album = Album(), made = 0, shown = 0
   for _ in 0..each(0, 9) {
     made += 1
     shown = made
+    ices.push(ice_of(made))
     album.add(numbered(made), ice_of(made), 100, 0)
   }
 
@@ -24,7 +27,12 @@ test "an album agrees with a count of all the figures that were made" (steps: St
       :make(now) => {
         made += 1
         shown = made
+        ices.push(ice_of(made))
         album.add(numbered(made), ice_of(made), now, 0)
+      }
+      :choose(ice) => {
+        expect album.choose_ice(ice) == (ice != ices[shown])
+        ices[shown] = ice
       }
       :go(way) => {
         wanted = if way == :earlier { shown - 1 } else { shown + 1 }
@@ -36,12 +44,13 @@ test "an album agrees with a count of all the figures that were made" (steps: St
     }
 
     expect album.current() == (if made == 0 { Stroke() } else { numbered(shown) })
-    expect album.ice == (if made == 0 { Ice.worn } else { ice_of(shown) })
+    expect album.ice == ices[shown]
+    expect album.entries.map(entry => entry.ice) == ices[max(made - 9, 1)..]
   }
 }
 
-fn saved(numbers: [Int]) -> List<Entry> {
-  numbers.map(number => Entry { number, stroke: numbered(number), ice: :worn, is_saved: true })
+fn saved(numbers: [Int], ice: Ice = :worn) -> List<Entry> {
+  numbers.map(number => Entry { number, stroke: numbered(number), ice, saved_on: ice })
 }
 
 fn numbers_in(album: Album) -> List<Int> { album.entries.map(entry => entry.number) }
@@ -64,4 +73,19 @@ test "a figure that another tab has dropped stays on the ice, between its neighb
   expect album.current() == numbered(2)
   (way, number) = each((Way.earlier, 1), (Way.later, 3))
   expect album.go(way) and album.current() == numbered(number)
+}
+
+test "a choice of ice waits to be saved, unless another tab makes a later one or forgets the figure" {
+  (found, ice, is_saved) = each<(List<Entry>, Ice?, Bool)>(
+    (saved([1]), :pond, false),
+    (saved([1], ice: :pond), :pond, true),
+    (saved([1], ice: :fresh), :fresh, true),
+    (saved([]), none, true),
+  )
+  var album = Album()
+  album.take_in(saved([1]))
+  expect album.go(:earlier) and album.choose_ice(:pond) and not album.is_saved()
+  album.take_in(found)
+  expect album.entries.last()?.ice == ice and album.is_saved() == is_saved
+  expect album.ice == :pond
 }

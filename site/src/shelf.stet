@@ -17,7 +17,7 @@ pub fn load(edit kept: Album) -> Bool {
 
 pub fn save(edit kept: Album) {
   for entry in kept.entries {
-    if entry.is_saved { continue }
+    if entry.is_saved() { continue }
 
     // Reading it back shows whether this worked.
     _ = Storage.set(:local, key_of(entry.number), notation.write(entry.stroke, entry.ice))
@@ -52,5 +52,5 @@ fn entry_in(saved: (Text, Text)) -> Entry? {
   number = try digits.parse_digits(10)
   if digits.size > most_digits or key != key_of(number) { return none }
   (stroke, ice) = try notation.read(text)
-  Entry { number, stroke, ice, is_saved: true }
+  Entry { number, stroke, ice, saved_on: ice }
 }
