@@ -81,8 +81,27 @@ canvas {
 .controls { display: flex; gap: 0.5rem }
 .play { min-width: 8rem }
 
-/* The figure's buttons take their room from the list, and none from the rink. */
-.beside { grid-area: side; display: grid; grid-template-rows: auto minmax(0, 1fr); gap: 0.75rem; min-height: 0 }
+/* The choice of ice and the figure's buttons take their room from the list, and none from the rink. */
+.beside { grid-area: side; display: grid; grid-template-rows: auto auto minmax(0, 1fr); gap: 0.75rem; min-height: 0 }
+.ice-choice { display: flex; align-items: center; gap: 0.5rem }
+.ice-choice > span { padding-inline: 0.25rem; color: var(--mist) }
+
+.ice-choice label {
+  flex: 1;
+  display: flex;
+  align-items: center;
+  justify-content: center;
+  gap: 0.5rem;
+  min-height: 2.75rem;
+  border: 1px solid var(--rule);
+  border-radius: var(--radius);
+  background: var(--panel);
+  cursor: pointer;
+}
+
+.ice-choice label:has(:checked) { border-color: var(--gold) }
+.ice-choice input { margin: 0 }
+
 .figure-buttons { display: grid; grid-template-columns: 1fr 1fr; gap: 0.5rem }
 .copy-by-hand textarea { height: 10rem; field-sizing: fixed; overflow-wrap: anywhere }
 

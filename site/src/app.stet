@@ -5,6 +5,7 @@ import ./album { Way }
 import ./copier { BrowserCopier, Copier }
 import ./drawing
 import ./figure_buttons { FigureButtons }
+import ./ice_choice { IceChoice }
 import ./link
 import ./move_list { MoveList }
 import ./name_form { NameForm }
@@ -49,6 +50,7 @@ view Page() {
       </div>
     </section>
     <div class="beside">
+      <IceChoice/>
       <FigureButtons/>
       <MoveList/>
     </div>

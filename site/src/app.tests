@@ -1,6 +1,8 @@
 // The layout on a phone, upright and on its side.
 import test_tabs { BoundingBox, BrowserTab, css, open_blank_tab, role, wait }
-import ./gestures { appears_finished, current_title, is_gold, is_silver, pixel_of, summary }
+import ./gestures {
+  appears_finished, chosen_ice, current_title, is_gold, is_silver, pixel_of, summary,
+}
 import ./shapes { line }
 import ./vector { Vector }
 
@@ -188,6 +190,8 @@ test "the figure's four buttons fit, work by keyboard, and never make the rink m
   skate_name(tab, "Al")
   tab.focus("Forget")
   tab.focus("Later")
+  tab.press("tab")
+  expect tab.is_focused("Worn")
   rink = tab.bounding_box(css("canvas"))
   for label in labels {
     tab.press("tab")
@@ -201,4 +205,32 @@ test "the figure's four buttons fit, work by keyboard, and never make the rink m
   tab.press_in("Forget it", "space")
   expect summary(tab) == "None yet" and tab.bounding_box(css("canvas")) == rink
   expect tab.copied() is not none and tab.downloads().size == 1
+}
+
+// The widths are the rink's on a touch screen, from before there was a choice of ice.
+test "the choice of ice fits, works by keyboard, and neither shrinks nor moves the rink" {
+  set_time_limit(120s)
+  (width, height, rink_width) = each((320, 568, 320.0), (800, 390, 577.0), (1200, 700, 772.4))
+  tab = open_phone(width, height)
+  skate_name(tab, "Al")
+  tab.focus("Worn")
+  rink = tab.bounding_box(css("canvas"))
+  expect rink.width.is_near(rink_width, 0.1) and tab.name_of(css(".ice-choice")) == "Ice"
+  for box in tab.bounding_boxes(css(".ice-choice label")) {
+    expect box.height >= 44.0
+    expect box.x >= 0.0 and box.x + box.width <= F64(width) and not box.overlaps(rink)
+  }
+
+  for (key, label) in [("right", "Pond"), ("left", "Worn"), ("left", "Fresh")] {
+    before = summary(tab)
+    tab.press(key)
+    expect chosen_ice(tab) == label and tab.is_focused(label) and summary(tab) != before
+    expect tab.bounding_box(css("canvas")) == rink
+  }
+
+  for label in ["Pond", "Worn", "Fresh"] {
+    tab.tap(label)
+    expect chosen_ice(tab) == label and tab.bounding_box(css("canvas")) == rink
+    expect not tab.overflows_horizontally(css("html"))
+  }
 }

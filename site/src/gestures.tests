@@ -43,6 +43,11 @@ pub fn type_name(tab: BrowserTab, name: Str) {
   tab.press("enter")
 }
 
+// This has one label, unless the control is broken.
+pub fn chosen_ice(tab: BrowserTab) -> Text {
+  ["Fresh", "Worn", "Pond"].filter(label => tab.is_checked(label)).join(" ")
+}
+
 // Whether a level stretch of the tracing passes within a few pixels of this place.
 pub fn is_silver(tab: BrowserTab, x: F64, y: F64) -> Bool {
   colors_near(tab, x, y).any(color => color.r > 110 and color.b > color.r)
@@ -72,6 +77,12 @@ pub fn appears_finished(tab: BrowserTab) -> Bool {
   tab.is_visible("Skate again")
     and tab.count(css("li.ahead")) == 0
     and is_row_in_sight(tab, "li:first-child")
+}
+
+pub fn is_starting(tab: BrowserTab) -> Bool {
+  tab.is_visible("Pause")
+    and current_title(tab).starts_with("Push")
+    and tab.count(css("li.ahead")) > 0
 }
 
 // The summary of each figure that "Earlier" reaches, beginning with the one on the ice.

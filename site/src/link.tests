@@ -1,8 +1,8 @@
 import test_tabs { BrowserTab, css, open_blank_tab, wait }
 import ./figure
 import ./gestures {
-  appears_finished, colors_near, copy_link, current_title, draw, emma, emma_on_fresh, emma_on_pond,
-  is_silver, open_rink, summaries_back, summary, tom, type_name,
+  appears_finished, colors_near, copy_link, draw, emma, emma_on_fresh, emma_on_pond, is_silver,
+  is_starting, open_rink, summaries_back, summary, tom, type_name,
 }
 import ./lettering
 import ./shapes { line }
@@ -14,12 +14,6 @@ const damaged = "This link is damaged."
 const dorothy = "101 m · 28 edges · 15 turns · 9 pushes"
 
 fn link_to(name: Str, ice: Ice = :worn) -> Text { "/#{notation.write(lettering.write(name), ice)}" }
-
-fn is_starting(tab: BrowserTab) -> Bool {
-  tab.is_visible("Pause")
-    and current_title(tab).starts_with("Push")
-    and tab.count(css("li.ahead")) > 0
-}
 
 test "a link from a wide screen is performed on a phone, and is taken once" {
   set_time_limit(120s)

@@ -43,6 +43,7 @@ abbr { font-size: 0.7rem; letter-spacing: 0.08em }
 }
 
 @media (max-width: 62rem) {
-  /* If a short list made the page shorter, it would scroll, and the rink would jump. */
-  aside { height: 24rem }
+  /* If a short list made the page shorter, it would scroll, and the rink would jump. At this height
+     a small phone can show the whole list and the rink's buttons together. */
+  aside { height: 20.5rem }
 }

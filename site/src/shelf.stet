@@ -15,6 +15,7 @@ pub fn load(edit kept: Album) -> Bool {
   entries.size == texts.size
 }
 
+// Call `load` first, or a new ice could bring back a figure that another tab has forgotten.
 pub fn save(edit kept: Album) {
   for entry in kept.entries {
     if entry.is_saved() { continue }

@@ -62,6 +62,19 @@ fn add(take line: Stroke, ice: Ice) {
   was_saved = @kept.is_saved()
   @kept.add(line, ice, Clock.now().ms() * 1_000, Random.below(1_000))
   show_as_new()
+  save(was_saved)
+}
+
+pub fn choose_ice(ice: Ice) {
+  _ = shelf.load(edit @kept)
+  was_saved = @kept.is_saved()
+  if not @kept.choose_ice(ice) or @kept.shown is none { return }
+  show_as_new()
+  save(was_saved)
+}
+
+// The page speaks up only when saving stops working.
+fn save(was_saved: Bool) {
   shelf.save(edit @kept)
   if was_saved and not @kept.is_saved() {
     toasts.show("This browser won't save, so figures won't be kept.", kind: :warning, duration: 0s)
@@ -82,6 +95,7 @@ pub fn forget() {
   number = @kept.shown?.number else return
 
   // Two tabs that saved at once may have left an eleventh, which mustn't come back.
+  _ = shelf.load(edit @kept)
   shelf.save(edit @kept)
   if shelf.erase(number) {
     @kept.forget()
