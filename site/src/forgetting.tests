@@ -1,16 +1,12 @@
-import test_tabs { BrowserTab, role, wait }
+import test_tabs { role, wait }
 import ./gestures {
-  appears_finished, copy_link, draw_dash, emma, open_rink, summaries_back, summary, tom, type_name,
+  appears_finished, copy_link, draw_dash, emma, forget, open_rink, summaries_back, summary, tom,
+  type_name,
 }
 import ./lettering
 import ./notation
 
 with test_tabs
-
-fn forget(tab: BrowserTab) {
-  tab.click("Forget")
-  tab.click("Forget it")
-}
 
 test "Forget asks, and then shows the figure before, or else the one after, or else none" {
   set_time_limit(120s)

@@ -43,6 +43,11 @@ pub fn type_name(tab: BrowserTab, name: Str) {
   tab.press("enter")
 }
 
+pub fn forget(tab: BrowserTab) {
+  tab.click("Forget")
+  tab.click("Forget it")
+}
+
 // This has one label, unless the control is broken.
 pub fn chosen_ice(tab: BrowserTab) -> Text {
   ["Fresh", "Worn", "Pond"].filter(label => tab.is_checked(label)).join(" ")

@@ -76,9 +76,15 @@ pub fn choose_ice(ice: Ice) {
 // The page speaks up only when saving stops working.
 fn save(was_saved: Bool) {
   shelf.save(edit @kept)
-  if was_saved and not @kept.is_saved() {
-    toasts.show("This browser won't save, so figures won't be kept.", kind: :warning, duration: 0s)
-  }
+  if was_saved and not @kept.is_saved() { say_unkept() }
+}
+
+// This stays until it's dismissed, so going back and forth between two ices mustn't pile it up.
+action say_unkept() {
+  skip if running
+
+  warning = "This browser won't save, so figures won't be kept."
+  _ = await toasts.show_with_button(warning, "OK", kind: :warning, duration: 0s)
 }
 
 // A figure that comes by a link isn't added if it's already kept.
