@@ -1,7 +1,7 @@
 // The layout on a phone, upright and on its side.
 import test_tabs { BoundingBox, BrowserTab, css, open_blank_tab, role, wait }
 import ./gestures {
-  appears_finished, chosen_ice, current_title, is_gold, is_silver, pixel_of, summary,
+  appears_finished, chosen_ice, current_title, has_groove, is_gold, pixel_of, summary,
 }
 import ./shapes { line }
 import ./vector { Vector }
@@ -68,11 +68,6 @@ fn slide_along(tab: BrowserTab, places: [Vector]) {
   }
 
   tab.finger_up()
-}
-
-// A groove is thinner than one of a phone's pixels, so this looks between them too.
-fn has_groove(tab: BrowserTab, x: F64, y: F64) -> Bool {
-  [0.0, 0.03, 0.06, 0.09].any(nudge => is_silver(tab, x, y + nudge))
 }
 
 test "a finger draws on a phone's rink without scrolling the page, and can tap a move" {

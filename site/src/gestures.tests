@@ -58,6 +58,11 @@ pub fn is_silver(tab: BrowserTab, x: F64, y: F64) -> Bool {
   colors_near(tab, x, y).any(color => color.r > 110 and color.b > color.r)
 }
 
+// A groove is thinner than one of a phone's pixels, so this looks between them too.
+pub fn has_groove(tab: BrowserTab, x: F64, y: F64) -> Bool {
+  [0.0, 0.03, 0.06, 0.09].any(nudge => is_silver(tab, x, y + nudge))
+}
+
 // The colors in a short column of pixels through this place.
 pub fn colors_near(tab: BrowserTab, x: F64, y: F64) -> List<TestColor> {
   pixel = pixel_of(tab, Vector { x, y })

@@ -34,3 +34,21 @@ test "the picture is the same wherever she has got to, on any screen, and she sk
   is_same_on_phone = save_picture(phone) == early
   expect is_same_on_phone
 }
+
+// There's no PNG reader here, but the more marks a picture has, the less it can be compressed.
+test "the picture has the rink's ice" {
+  set_time_limit(120s)
+  tab = open_rink()
+  tab.set_reduced_motion(true)
+  type_name(tab, "Dorothy")
+  pictures = ["Fresh", "Worn", "Pond"].map(label => {
+    tab.click(label)
+    save_picture(tab)
+  })
+
+  sizes = pictures.map(picture => picture.body.size)
+  expect sizes[0] < sizes[1] < sizes[2]
+  tab.reload()
+  is_same_after_reload = save_picture(tab) == pictures[2]
+  expect is_same_after_reload
+}

@@ -12,12 +12,6 @@ import ./numbers
 import ./scenery
 import ./skater
 
-table scuffs_on(ice: Ice) -> Int {
-  :fresh => 0
-  :worn  => 140
-  :pond  => 480
-}
-
 // This wipes the canvas, and sets the pen up to draw in the picture's units.
 pub fn paint_rink(pen: CanvasRenderingContext2D, eye: Camera, ice: Ice) {
   sharpness = F64(pen.canvas.width) / camera.width
@@ -25,7 +19,7 @@ pub fn paint_rink(pen: CanvasRenderingContext2D, eye: Camera, ice: Ice) {
   pen.scale(sharpness, sharpness)
   pen.line_cap = :round
   pen.line_join = :round
-  scenery.paint(pen, eye, scuffs_on(ice))
+  scenery.paint(pen, eye, ice)
 }
 
 pub fn paint_draft(pen: CanvasRenderingContext2D, eye: Camera, draft: Stroke) {

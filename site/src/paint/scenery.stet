@@ -1,17 +1,17 @@
 // The empty rink at night.
 import browser
-import math { tau }
-import random
 import ../camera { Camera }
 import ../rink { corner_radius, half_length, half_width }
+import ../speed { Ice }
 import ../vector { Vector }
 import ./brush
+import ./surface
 
 const board_height = 0.8
 const rail_width = 0.14
 const lamp_places = [-10.0, -5.0, 0.0, 5.0, 10.0]
 
-pub fn paint(pen: CanvasRenderingContext2D, eye: Camera, scuffs: Int) {
+pub fn paint(pen: CanvasRenderingContext2D, eye: Camera, ice: Ice) {
   // No picture is taller than it's wide.
   pen.fill_style = "#070d18"
   pen.fill_rect(0, 0, camera.width, camera.width)
@@ -19,9 +19,12 @@ pub fn paint(pen: CanvasRenderingContext2D, eye: Camera, scuffs: Int) {
   paint_far_boards(pen, eye)
 
   brush.lay_on_ice(pen, eye)
-  paint_ice(pen)
+  trace_boards(pen)
+  pen.fill_style = surface.sheen_of(pen, ice)
+  pen.fill()
+  brush.outline(pen, 0.06, "#39536f")
   pen.clip()
-  paint_scuffs(pen, scuffs)
+  surface.paint_wear(pen, ice)
   for x in lamp_places {
     brush.glow(pen, Vector { x, y: half_width }, 2.6, "255 214 160", 0.13)
   }
@@ -66,28 +69,6 @@ fn paint_far_boards(pen: CanvasRenderingContext2D, eye: Camera) {
   pen.fill_style = "#22344d"
   pen.fill()
   pen.restore()
-}
-
-fn paint_ice(pen: CanvasRenderingContext2D) {
-  sheen = pen.create_radial_gradient(-3, 3, 0, 0, 0, half_length * 1.15)
-  sheen.add_color_stop(0, "#22496e")
-  sheen.add_color_stop(0.55, "#173554")
-  sheen.add_color_stop(1, "#0e2039")
-  trace_boards(pen)
-  pen.fill_style = sheen
-  pen.fill()
-  brush.outline(pen, 0.06, "#39536f")
-}
-
-// The faint curves that other skaters have left.
-fn paint_scuffs(pen: CanvasRenderingContext2D, count: Int) {
-  var rng = random.new(1908)
-  for _ in 0..count {
-    (x, y, angle) = (rng.normal() * 8.0, rng.normal() * 5.0, rng.float() * tau)
-    pen.begin_path()
-    pen.arc(x, y, 1.5 + rng.float() * 7.0, angle, angle + 0.15 + rng.float() * 0.6)
-    brush.outline(pen, 0.018, "rgb(190 220 255 / {0.025 + rng.float() * 0.06})")
-  }
 }
 
 fn paint_rail(pen: CanvasRenderingContext2D, eye: Camera) {
