@@ -4,9 +4,13 @@ import ./camera { Camera }
 import ./drawing
 import ./paint/scene
 import ./show
+import ./speed { Ice }
 
 var canvas: HTMLCanvasElement? = none
 var pixels_across = 1200
+
+// The empty rink as it was last painted. A pond has too many marks to paint for every frame.
+var backdrop: (HTMLCanvasElement, Ice)? = none
 
 fn attach(element: HTMLCanvasElement) {
   @canvas = element
@@ -14,6 +18,9 @@ fn attach(element: HTMLCanvasElement) {
     @pixels_across =
       (F64(element.client_width) * window.device_pixel_ratio).to_int_clamped(1200, 2400)
   }).observe(element)
+
+  // A browser that loses its graphics wipes every canvas.
+  element.on("contextrestored", _ => { @backdrop = none })
 }
 
 task repaint {
@@ -32,12 +39,25 @@ task repaint {
     element.height = (F64(@pixels_across) * camera.height / camera.width).round()
   }
 
-  scene.paint_rink(pen, Camera {}, show.ice)
+  scene.copy_rink(pen, backdrop_for(element, show.ice) else return)
   if drawing.draft is some(draft) {
     scene.paint_draft(pen, Camera {}, draft)
   } else if show.current is some(shown) {
     scene.paint_figure(pen, Camera {}, shown, show.distance, lit_move: show.lit_move)
   }
+}
+
+fn backdrop_for(element: HTMLCanvasElement, ice: Ice) -> HTMLCanvasElement? {
+  if @backdrop is some((painted, its_ice)) and its_ice == ice and painted.width == element.width {
+    return painted
+  }
+
+  sheet = document.create_element("canvas")
+  sheet.width = element.width
+  sheet.height = element.height
+  scene.paint_rink(try sheet.get_context("2d"), Camera {}, ice)
+  @backdrop = (sheet, ice)
+  sheet
 }
 
 pub view Stage() {

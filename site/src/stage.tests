@@ -1,4 +1,4 @@
-import test_tabs { BrowserTab, TestColor, css }
+import test_tabs { BrowserTab, TestColor, becomes_true, css }
 import ./gestures { drag_along, draw, has_groove, is_silver, open_rink, pixel_of }
 import ./shapes { line }
 import ./vector { Vector }
@@ -89,4 +89,13 @@ test "her tracing stands out on each ice" {
       expect has_groove(tab, x, 3.0) and not has_groove(tab, x, 4.0)
     }
   }
+}
+
+test "the rink is painted afresh for a sharper screen" {
+  set_time_limit(120s)
+  tab = open_rink()
+  tab.click("Fresh")
+  tab.resize(1920, 1200)
+  expect becomes_true(5s, () => tab.attribute(css("canvas"), "width") != "1200")
+  expect color_of(tab, 5.0, -9.9).r > 55 and color_of(tab, 13.0, -5.0).b > 90
 }

@@ -14,12 +14,23 @@ import ./skater
 
 // This wipes the canvas, and sets the pen up to draw in the picture's units.
 pub fn paint_rink(pen: CanvasRenderingContext2D, eye: Camera, ice: Ice) {
+  take_up(pen)
+  scenery.paint(pen, eye, ice)
+}
+
+// The same, for a rink that has been painted already, on a canvas of this one's size.
+pub fn copy_rink(pen: CanvasRenderingContext2D, painted: HTMLCanvasElement) {
+  pen.reset_transform()
+  pen.draw_image(painted, 0, 0)
+  take_up(pen)
+}
+
+fn take_up(pen: CanvasRenderingContext2D) {
   sharpness = F64(pen.canvas.width) / camera.width
   pen.reset_transform()
   pen.scale(sharpness, sharpness)
   pen.line_cap = :round
   pen.line_join = :round
-  scenery.paint(pen, eye, ice)
 }
 
 pub fn paint_draft(pen: CanvasRenderingContext2D, eye: Camera, draft: Stroke) {
