@@ -56,6 +56,30 @@ pub fn compose(drawn: Stroke, ice: Ice) -> Figure? {
   Figure { track: laid_out, marks }
 }
 
+// On any two ices she skates the same arcs, facing the same way, and has the same turns.
+pub proof fn ice_keeps_her_line(drawn: Stroke, ice: Ice, other_ice: Ice) {
+  claim if compose(drawn, ice) is some(figure) and compose(drawn, other_ice) is some(other) {
+    routine.are_on_one_line(figure.track.routine.strides, other.track.routine.strides)
+      and figure.marks.all(mark => mark.move.action is not :turn(_) or has_turn(other, mark.move))
+  }
+
+  if compose(drawn, ice) is some(figure) and compose(drawn, other_ice) is some(other) {
+    (first, second) = (figure.track.routine, other.track.routine)
+    routine.legs_settle_the_line(first, second, first.strides.size)
+    prove every mark in figure.marks {
+      mark.move.action is not :turn(_) or has_turn(other, mark.move)
+    } by {
+      if mark.move.action is :turn(_) {
+        moves.lists_the_same_turn(first.strides, second.strides, mark.move)
+      }
+    }
+  }
+}
+
+spec fn has_turn(figure: Figure, turn: Move) -> Bool {
+  figure.marks.any(mark => mark.move.action == turn.action and mark.move.stride == turn.stride)
+}
+
 spec fn is_exit_of(turn: Move, next: Move) -> Bool {
   next.action == :glide
     and next.stride == turn.stride + 1

@@ -1,5 +1,6 @@
+import ./lettering
 import ./motion
-import ./shapes { circle, humps, jumping, line, scribble }
+import ./shapes { along_the_boards, circle, humps, jumping, line, scribble }
 import ./rink
 
 fn figure_of(drawn: Stroke, ice: Ice) -> Figure { compose(drawn, ice) else panic("it's too short") }
@@ -66,4 +67,30 @@ test "so is that of a pointer that jumps about, near or far" (jumps: [(i8, i8); 
 test "a twitch that comes back to where it began still gives each move its own moment" {
   twitch = [(0.4, 0.0), (0.0, 0.0), (0.4, 0.0), (0.0, 0.2), (0.2, 0.0), (0.0, 0.0)]
   expect_faithful(figure_of(Stroke.through(line(twitch)), :worn))
+}
+
+// Her grooves, and each turn's title and marks.
+fn line_of(figure: Figure) -> (List<tracing.Cut>, List<(Text, List<tracing.Cut>)>) {
+  grooves = figure.marks.flat_map(mark => mark.cuts.filter(cut => cut.grain == :groove))
+  turns = figure.marks.filter(mark => mark.move.action is :turn(_))
+  (grooves, turns.map(mark => (mark.move.title(), mark.cuts)))
+}
+
+fn expect_one_line(drawn: Stroke) {
+  on_worn = line_of(figure_of(drawn, :worn))
+  for ice in [Ice.fresh, Ice.pond] {
+    figure = figure_of(drawn, ice)
+    expect line_of(figure) == on_worn
+    expect_faithful(figure)
+  }
+}
+
+test "the ice never changes a scribble's line" (seed: u16) {
+  set_time_limit(120s)
+  expect_one_line(scribble(seed))
+}
+
+test "nor a name's, nor the longest stroke's" {
+  set_time_limit(120s)
+  expect_one_line(each(lettering.write("Emma"), lettering.write("Dorothy"), along_the_boards(1)))
 }

@@ -37,6 +37,7 @@ pub fn list_moves(strides: [Stride]) -> List<Move> {
   claim result.count(move => move.action == :push) == strides.count(stride => stride.has_push)
   claim result.count(move => move.action is :turn(_))
     == strides.count(stride => stride.leg.corner is not none)
+  claim every i in 0..strides.size { is_turn_listed(result, strides, i) }
 
   // Whatever follows a turn is the next stride's edge, unless she pushes there or keeps her edge.
   claim every i in 1..result.size { comes_next(result[i - 1], result[i], strides) }
@@ -72,6 +73,16 @@ pub fn list_moves(strides: [Stride]) -> List<Move> {
   moves
 }
 
+// A turn's place and name depend on the legs alone.
+pub proof fn lists_the_same_turn(strides: [Stride], others: [Stride], turn: Move) {
+  require routine.are_on_one_line(strides, others)
+  require list_moves(strides).has(turn) and turn.action is :turn(_)
+  claim list_moves(others).any(move => move.action == turn.action and move.stride == turn.stride)
+
+  prove happens(turn, strides)
+  prove is_turn_listed(list_moves(others), others, turn.stride)
+}
+
 pub fn begins_edge(strides: [Stride], i: Size) -> Bool {
   i == 0 or strides[i].edge != strides[i - 1].edge
 }
@@ -80,6 +91,10 @@ spec fn is_edge_listed(listed: [Move], strides: [Stride], i: Int) -> Bool {
   edge = strides[i].edge
   (i > 0 and strides[i - 1].edge == edge)
     or listed.any(move => move.action == :glide and move.stride == i and move.edge == edge)
+}
+
+spec fn is_turn_listed(listed: [Move], strides: [Stride], i: Int) -> Bool {
+  strides[i].leg.corner is none or listed.any(move => move.action is :turn(_) and move.stride == i)
 }
 
 spec fn happens(move: Move, strides: [Stride]) -> Bool {

@@ -131,6 +131,21 @@ pub fn Routine.new(legs: [Leg], ice: Ice) -> Routine {
   Routine { strides }
 }
 
+pub spec fn are_on_one_line(strides: [Stride], others: [Stride]) -> Bool {
+  strides.size == others.size and every i, stride in strides {
+    identical(stride.leg, others[i].leg) and stride.edge.travel == others[i].edge.travel
+  }
+}
+
+// Which way she faces depends on the legs alone, and not on where she pushes.
+pub proof fn legs_settle_the_line(one: Routine, other: Routine, count: Int) {
+  require 0 <= count <= one.strides.size and one.strides.size == other.strides.size
+  require every i, stride in one.strides { identical(stride.leg, other.strides[i].leg) }
+  claim every i in 0..count { one.strides[i].edge.travel == other.strides[i].edge.travel }
+
+  if count > 0 { legs_settle_the_line(one, other, count - 1) }
+}
+
 // A leg into a coast, she can still coast the rest.
 proof fn coast_goes_on(rest: [Leg], ice: Ice, energy: Int) {
   require rest.size > 0 and rest[0].arc.length >= 0.0

@@ -23,7 +23,13 @@ pub fn drag_of(leg: Leg, ice: Ice) -> Int {
 
   // She pays in full, but for the fraction.
   claim if 0.0 <= leg.arc.length <= 2.0 {
-    owed = ice.drag_per_meter * leg.arc.length + 250.0 * (leg.arc.length / leg.arc.radius)
+    per_meter = match ice {
+      :fresh => 400.0
+      :worn => 900.0
+      :pond => 1_800.0
+    }
+
+    owed = per_meter * leg.arc.length + 250.0 * (leg.arc.length / leg.arc.radius)
     (F64(result) - owed - (if leg.corner is none { 0.0 } else { 1_500.0 })).abs() <= 1.001
   }
 
