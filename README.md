@@ -21,10 +21,12 @@ It's written in Stet, whose pages are experimental. It has been tried only in Ch
 | The list matches the tracing in number and order. | Each move has one mark, in the same order. Each listed move happens, in that order, and no edge, push or turn is left out. A turn has the name that its bends and the way it faces call for. | Where the marks lie, judging which way a point faces, and what the page shows. |
 | She pushes only where speed requires it. | She pushes just where gliding on to the next place where she may push, or to the end, would leave her below 2 m/s, unless she can coast to the end, as the next rule says. She pays in full for every meter, bend and turn, and outside that coast she ends no leg slower than 2 m/s. After a sharp point there's a place to push within about 0.6 m and before the next point, and from there one every 1.5 m or less. | That the first such place comes as soon as a turn's exit is over, and the speed that she's shown at along a leg. |
 | She coasts to her stop, and never stops short. | She makes no push 2.5 m or less from the end if no turn comes after it, and she'd still be moving at the end without it. Only then does she drop below 2 m/s, and from there she stays on the same foot. She's still moving at the end of every leg. | That the performance reaches the end. |
-| Only “Forget” or ten newer figures lose a figure. | In a tab's list, a new stroke goes after the newest, and only an eleventh drops one, the oldest. Taking in what's saved leaves a figure out only for ten newer ones, and doesn't change the ice. A step goes to the next stroke back or on, wherever there is one, and changes none of them. Forgetting removes just the one on the ice, and shows the one before, or else the one after, or else none. The call that erases it is made only after a yes. | Reading and writing the browser's storage, and clearing old figures out of it. That the page keeps each figure's stroke and no other, and what the buttons do. |
-| A figure comes back just as it was. | A link's stroke is matched with its newest copy in the list, if there is one. | That a stroke is read back exactly and gives the same figure, and that its link is under 16,000 characters. |
+| The ice never changes her line. | On any two ices a stroke gives the same arcs, which she skates facing the same way, and the same turns, at the same places and with the same names. A meter costs what “The ice” says below. The rules above are proved for all three ices. | That the marks of her edges and turns are the same, and how each ice looks. |
+| Choosing an ice changes just that figure's ice. | The rink has the ice of the figure that's on it. In a tab's list, a choice adds, loses and moves no figure, and changes no stroke and no other figure's ice. Choosing the same ice changes nothing there. A choice that's waiting to be saved is dropped if its figure is no longer saved, or has been saved on another ice. | What the control shows, that she starts again, and saving the choice. |
+| Only “Forget” or ten newer figures lose a figure. | In a tab's list, a new stroke goes after the newest, and only an eleventh drops one, the oldest. Taking in what's saved leaves a figure out only for ten newer ones, and doesn't change the rink's figure or its ice. A step goes to the next stroke back or on, wherever there is one, and changes none of them. Forgetting removes just the one on the ice, and shows the one before, or else the one after, or else none. The call that erases it is made only after a yes. | Reading and writing the browser's storage, and clearing old figures out of it. That the page keeps each figure's stroke and ice and no other, and what the buttons do. |
+| A figure comes back just as it was. | A link is matched with the newest figure in the list that has its stroke and its ice, if there is one. | That a stroke and its ice are read back exactly and give the same figure, and that its link is under 16,000 characters. |
 | No link, and nothing that was saved, shows a figure that breaks her rules. | A figure's text is refused if any one of its bytes is changed, or if it's cut short from less than 64 KB. A stroke that's read has a recorded length of 1.5 to 400 m. The claims above hold for any stroke. | Measuring that length, and refusing a line that's outside the boards or whose steps are too small. That a forged line doesn't panic, and what the page says. |
-| The picture has the whole figure. | | Its frame, its size, and that it's the same wherever she is and on any screen. What's painted in it has only been looked at. |
+| The picture has the whole figure. | | Its frame, its size, and that it's the same wherever she is and on any screen, and differs on each ice. What's painted in it has only been looked at. |
 
 The proofs are about calls that return. That none panics is only tested. Two things that they rest on are checked on every call, which panics if one is false: that the fit found arcs for each run, and that her blade is between 4 cm and about 200 m from her arc's center.
 
@@ -61,7 +63,7 @@ The fit is a search, so its limits, and that she holds her bend beside a point, 
 
 - The last ten figures outlast a reload and a closed browser, and the page opens on the newest, finished. All of a browser's tabs share one list, in the order that the figures were made, even if the clock is set back.
 - No tab changes what's on another's ice. A figure that's forgotten or dropped in another tab stays on the ice until it's left, and “Earlier” and “Later” go on from where it was.
-- If the browser won't save, the page says so, and keeps the figure in that tab alone. It tries again whenever a figure is made, forgotten or put on another ice, and drops no older one from the browser until that works.
+- If the browser won't save, the page says so in one notice, and keeps the figure in that tab alone. It tries again whenever a figure is made, forgotten or put on another ice, and drops no older one from the browser until that works.
 - Each figure is saved apart. If one can't be read, the page says so and opens on the others, or empty if there are none. What can't be read is cleared away when a figure is next saved or forgotten.
 - A link holds the stroke itself and its ice, after the `#`, in fewer than 16,000 letters, digits, `-` and `_`. Opening it, or pasting it into an open page, makes a new figure. If the same stroke is already kept on the same ice, its newest copy is performed and keeps its place. On another ice it's another figure. The link is then taken out of the address, so a reload doesn't open it again.
 - Anything else after the `#` gets “This link is damaged.”, and changes nothing. So does a line that couldn't have been drawn: one that's too short, too long, nearer to the boards than she may skate, or in steps under 8 cm.
@@ -75,9 +77,10 @@ The fit is a search, so its limits, and that she holds her bend beside a point, 
 
 - Figures are kept in one browser, for as long as it keeps the site's data. One that's killed may lose its last minute of saves.
 - A link holds the stroke and not the arcs, so a later change to the fit would change the figures in links that have been sent. Anyone can make a link, since its checksum only guards against accidents.
+- A tab that has been open since before there was a choice of ice can't read a figure on fresh ice or the pond, and clears it away when it next saves.
 - A round bend with a radius under about 0.2 m counts as a hairpin, so the humps of very small letters get turns. Ten m's have 38 turns, where the letters have 20 points.
 - The page offers only the whole rink, though the camera can zoom.
 
 ## Stet's parts
 
-The page uses the look, toasts and dialogs. It leaves extra/data_table, since the moves are a plain list in a fixed order, and extra/zoomable, since a drag on the rink draws. It leaves extra/undo, since a figure that's made after going back has to keep the later ones, in order. It calls `Storage` itself, with a key for each figure. With `storage.slot`, two tabs that save at once can lose a figure, and `storage.records` isn't ready when the page opens.
+The page uses the look, toasts and dialogs. It leaves extra/data_table, since the moves are a plain list in a fixed order, and extra/zoomable, since a drag on the rink draws. “Ice” is a row of radio buttons, and not widgets/menus' select or widgets/tabs, since all three choices stay in sight, one tap away, and switch no panel. It leaves extra/undo, since a figure that's made after going back has to keep the later ones, in order. It calls `Storage` itself, with a key for each figure. With `storage.slot`, two tabs that save at once can lose a figure, and `storage.records` isn't ready when the page opens.
