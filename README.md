@@ -12,25 +12,29 @@ It's written in Stet, whose pages are experimental. It has been tried only in Ch
 
 ## The rules
 
+What's proved about her skating holds for any stroke, on all three ices. Her path is worked out in *legs*, which are pieces of arc up to 1.5 m long, and she may push only at the start of one.
+
+The proofs are about what the page works out. What it then paints and prints, what its controls do, and its reading and writing of the browser's storage are only tested. [REVIEWS.md](REVIEWS.md) has the bugs that are known.
+
 | Rule | Proved | Only tested |
 |-|-|-|
-| She leans toward the center of her arc. | Her edge bends the way her arc does. She always leans by 2° to 31°, and straight at that arc's center, to within a millionth of a radian. | Finding which arc she's on and where its center is, and that her body and its picture follow the lean. |
-| Each sharp turn switches between forward and backward once. | The stroke is cut into runs at each sharp point that was found, and nowhere else. She skates that stroke's own legs, one run after another, and switches just where a run meets the next. The list has one turn for each such point. | Finding the sharp points. That each leg lies along its run, so that she turns within 0.3 m of the point that was found. |
+| She leans toward the center of her arc. | Her edge bends the way her arc does. She always leans by 2° to 31°, straight at that arc's center, to within a millionth of a radian. | Finding which arc she's on and where its center is, and that her body follows the lean. |
+| Each sharp turn switches between forward and backward once. | She switches once for each sharp point that was found, and at no other time. The list has one turn for each. | Finding the sharp points, and that she turns within 0.3 m of each one that was found. |
 | The tracing follows the stroke. | | It's never more than 0.3 m from the stroke. It passes within 0.3 m of all of the stroke, except that it may cut off a spur within 0.6 m of a turn or an end. |
 | She leaves each turn on the foot that she entered it on. | She's on the same foot on both sides of the point. The row after a turn is the edge that she leaves it on, so the list never ends with a turn. | How far past the point she stays on that foot. |
-| The list matches the tracing in number and order. | Each move has one mark, in the same order. Each listed move happens, in that order, and no edge, push or turn is left out. A turn has the name that its bends and the way it faces call for. | Where the marks lie, judging which way a point faces, and what the page shows. |
-| She pushes only where speed requires it. | She pushes just where gliding on to the next place where she may push, or to the end, would leave her below 2 m/s, unless she can coast to the end, as the next rule says. She pays in full for every meter, bend and turn, and outside that coast she ends no leg slower than 2 m/s. After a sharp point there's a place to push within about 0.6 m and before the next point, and from there one every 1.5 m or less. | That the first such place comes as soon as a turn's exit is over, and the speed that she's shown at along a leg. |
-| She coasts to her stop, and never stops short. | She makes no push 2.5 m or less from the end if no turn comes after it, and she'd still be moving at the end without it. Only then does she drop below 2 m/s, and from there she stays on the same foot. She's still moving at the end of every leg. | That the performance reaches the end. |
-| The ice never changes her line. | On any two ices a stroke gives the same arcs, which she skates facing the same way, and the same turns, at the same places and with the same names. A meter costs what “The ice” says below. The rules above are proved for all three ices. | That the marks of her edges and turns are the same, and how each ice looks. |
-| Choosing an ice changes just that figure's ice. | The rink has the ice of the figure that's on it. In a tab's list, a choice adds, loses and moves no figure, and changes no stroke and no other figure's ice. Choosing the same ice changes nothing there. A choice that's waiting to be saved is dropped if its figure is no longer saved, or has been saved on another ice. | What the control shows, that she starts again, and saving the choice. |
-| Only “Forget” or ten newer figures lose a figure. | In a tab's list, a new stroke goes after the newest, and only an eleventh drops one, the oldest. Taking in what's saved leaves a figure out only for ten newer ones, and doesn't change the rink's figure or its ice. A step goes to the next stroke back or on, wherever there is one, and changes none of them. Forgetting removes just the one on the ice, and shows the one before, or else the one after, or else none. The call that erases it is made only after a yes. | Reading and writing the browser's storage, and clearing old figures out of it. That the page keeps each figure's stroke and ice and no other, and what the buttons do. |
-| A figure comes back just as it was. | A link is matched with the newest figure in the list that has its stroke and its ice, if there is one. | That a stroke and its ice are read back exactly and give the same figure, and that its link is under 16,000 characters. |
-| No link, and nothing that was saved, shows a figure that breaks her rules. | A figure's text is refused if any one of its bytes is changed, or if it's cut short from less than 64 KB. A stroke that's read has a recorded length of 1.5 to 400 m. The claims above hold for any stroke. | Measuring that length, and refusing a line that's outside the boards or whose steps are too small. That a forged line doesn't panic, and what the page says. |
+| The list matches the tracing in number and order. | The list has every edge, push and turn that she makes, in order, and nothing else. Each has one mark, in the same order. A turn is named by its bends and the way that its point faces. | What each mark draws and where it lies, and judging which way a point faces. |
+| She pushes only where speed requires it. | Outside her closing coast, she pushes just where gliding on to her next chance to push, or to the end, would leave her below 2 m/s, and she ends no leg slower than that. Every meter, bend and turn slows her in full. After a sharp point she has a chance to push within about 0.6 m and before the next point, and then at least every 1.5 m. | That her first chance comes as soon as she's out of a turn, and her speed partway along a leg. |
+| She coasts to her stop, and never stops short. | She makes no push in the last 2.5 m if no turn is left and she'd still be moving at the end without it. Only in that closing coast does she drop below 2 m/s, and then she stays on the same foot. She's still moving at the end of every leg. | That the performance reaches the end. |
+| The ice never changes her line. | On any two ices she skates the same arcs, facing the same way, and makes the same turns, at the same places and with the same names. A meter slows her as “The ice” says below. | That her edges and turns leave the same marks. |
+| Choosing an ice changes just that figure's ice. | The rink has the ice of the figure that's on it. A choice adds, loses and moves no figure in the tab's list, and changes no stroke and no other figure's ice. Choosing the same ice changes nothing. A choice that couldn't be saved is given up if the figure has since gone from storage, or been saved on another ice. | That she starts again. |
+| Only “Forget” or ten newer figures lose a figure. | This much, about a tab's own list: a new figure goes after the newest, and only an eleventh drops one, the oldest. Stepping goes to the next figure that way, and changes none. Forgetting removes just the one on the ice, and shows the one before, or else the one after, or else none. Catching up with storage leaves the rink alone, and drops a figure only for ten newer ones, or if it was saved and is now gone or can't be read. “Forget” erases a figure only after a yes, though not always the one that it asked about. | That the right figures are saved, and that no other is cleared from storage. |
+| A figure comes back just as it was. | Only that a link finds the newest figure in the list with its stroke and its ice, if there is one. | That a stroke and its ice are read back exactly and give the same figure, and that its link is under 16,000 characters. |
+| No link, and nothing that was saved, shows a figure that breaks her rules. | A figure's text is refused if any one byte of it is changed, or if it's cut short. The second is proved for texts under 64 KB, which is four times the longest link. | Refusing a line that's too short, too long, outside the boards, or in steps that are too small. |
 | The picture has the whole figure. | | Its frame, its size, and that it's the same wherever she is and on any screen, and differs on each ice. What's painted in it has only been looked at. |
 
-The proofs are about calls that return. That none panics is only tested. Two things that they rest on are checked on every call, which panics if one is false: that the fit found arcs for each run, and that her blade is between 4 cm and about 200 m from her arc's center.
+No proof rules out a panic, which stops what the page was doing with an error. That's only tested, with forged links too. Two things that the proofs rest on are checked on every call, which panics if one is false: that arcs were found for each part of the stroke, and that her blade is between 4 cm and about 200 m from her arc's center.
 
-The fit is a search, so its limits, and that she holds her bend beside a point, are known only for the lines that were tried: scribbles, jerky lines, a pointer that jumps about or shuttles on the spot, and every letter. The layout is tested at 320 and 390 pixels wide, and on a phone that's on its side.
+The arcs are found by a search. So how near they stay to the stroke, and that she holds her bend beside a point, are known only for the lines that were tried: scribbles, jerky lines, a pointer that jumps about or shuttles on the spot, and every letter. The layout is tested at 320 and 390 pixels wide, and on a phone that's on its side.
 
 ## Choices
 
