@@ -13,12 +13,53 @@ function loops(steps) {
   })
 }
 
+// The same seed gives the same numbers, each from 0 to 1.
+function randomFrom(seed) {
+  return () => (seed = (seed * 48_271 + 11) % 2_147_483_647) / 2_147_483_647
+}
+
+// A wandering line with sharp points and pauses, which may leave the rink.
+function scribble(random) {
+  const places = [[0, 0]]
+  let heading = 0, curl = 0
+  for (let i = 0; i < 50; i++) {
+    curl = 0.8 * curl + 0.4 * (random() - 0.5)
+    heading += random() < 0.08 ? tau * random() : curl
+    const [x, y] = places.at(-1), step = 0.7 * random()
+    places.push([x + step * Math.cos(heading), y + step * Math.sin(heading)])
+    if (random() < 0.05) places.push([x, y], [x + 0.08, y], [x, y])
+  }
+
+  return places
+}
+
+// It reaches 400 meters with several points still to come.
+const endless = Array.from({ length: 24 }, (_, i) => [i % 2 ? 13 : -13, i / 3])
+
+const mouseOrPen = pointerType => (tab, step, point) => {
+  const type = { down: "mousePressed", move: "mouseMoved", up: "mouseReleased" }[step]
+  const buttons = step === "up" ? 0 : 1
+  return tab.send("Input.dispatchMouseEvent", { type, ...point, button: "left", buttons, pointerType })
+}
+
 function touch(tab, step, point) {
   const type = { down: "touchStart", move: "touchMove", up: "touchEnd" }[step]
   return tab.send("Input.dispatchTouchEvent", { type, touchPoints: step === "up" ? [] : [point] })
 }
 
 // Each of these sends a stroke's moves in its own way.
+async function oneByOne(moves) {
+  for (const move of moves) await move()
+}
+
+// The page is kept busy while each burst arrives, as it would be on a slow phone.
+const inBursts = random => async (moves, tab) => {
+  while (moves.length > 0) {
+    const busy = tab.run(`for (const end = Date.now() + 60; Date.now() < end;) {}`)
+    await Promise.all([busy, ...moves.splice(0, 2 + 20 * random()).map(move => move())])
+  }
+}
+
 const overSeconds = seconds => async moves => {
   const start = performance.now(), sent = []
   for (const [i, move] of moves.entries()) {
@@ -57,5 +98,14 @@ await withChromium(async open => {
     const quick = await draw(await open(390, 800), touch, places, overSeconds(1.2))
     assert.match(slow.summary, / · 6 edges · 0 turns · 6 pushes$/)
     assert.deepEqual(quick, slow)
+  }
+
+  const random = randomFrom(2027)
+  for (const pointer of [touch, mouseOrPen("mouse"), mouseOrPen("pen")]) {
+    for (const [places, width] of [[scribble(random), 320], [scribble(random), 1_400], [endless, 700]]) {
+      const slow = await draw(await open(width, 850), pointer, places, oneByOne)
+      const quick = await draw(await open(width, 850), pointer, places, inBursts(random))
+      assert.deepEqual(quick, slow)
+    }
   }
 })
