@@ -48,8 +48,11 @@ function touch(tab, step, point) {
 }
 
 // Each of these sends a stroke's moves in its own way.
-async function oneByOne(moves) {
-  for (const move of moves) await move()
+async function oneByOne(moves, tab) {
+  for (const move of moves) {
+    await move()
+    await tab.run(`new Promise(requestAnimationFrame)`)
+  }
 }
 
 // The page is kept busy while each burst arrives, as it would be on a slow phone.
@@ -107,5 +110,13 @@ await withChromium(async open => {
       const quick = await draw(await open(width, 850), pointer, places, inBursts(random))
       assert.deepEqual(quick, slow)
     }
+  }
+
+  // A browser that doesn't give back the moves that it folded together can still be drawn in.
+  const whole = await draw(await open(390, 800), touch, loops(60), oneByOne)
+  for (const answer of ["undefined", "() => []"]) {
+    const tab = await open(390, 800)
+    await tab.run(`void (PointerEvent.prototype.getCoalescedEvents = ${answer})`)
+    assert.deepEqual(await draw(tab, touch, loops(60), oneByOne), whole)
   }
 })
