@@ -1,21 +1,12 @@
 // The layout on a phone, upright and on its side.
-import test_tabs { BoundingBox, BrowserTab, css, open_blank_tab, role, wait }
+import test_tabs { BoundingBox, BrowserTab, css, role, wait }
 import ./gestures {
-  appears_finished, chosen_ice, current_title, has_groove, is_gold, pixel_of, summary,
+  appears_finished, chosen_ice, current_title, has_groove, is_gold, open_phone, pixel_of, summary,
 }
 import ./shapes { line }
 import ./vector { Vector }
 
 with test_tabs
-
-fn open_phone(width: Int, height: Int) -> BrowserTab {
-  tab = open_blank_tab()
-  tab.add_touch_screen()
-  tab.resize(width, height)
-  tab.visit("/")
-  tab.set_frame_rate(4)
-  tab
-}
 
 fn skate_name(tab: BrowserTab, name: Str) {
   tab.type("A name to skate", name)

@@ -1,5 +1,5 @@
 // What the page's tests do to the rink, and read back from it.
-import test_tabs { BrowserTab, TestColor, css, open_tab }
+import test_tabs { BrowserTab, TestColor, css, open_blank_tab, open_tab }
 import ./shapes { line }
 import ./vector { Vector }
 
@@ -11,6 +11,15 @@ pub const tom = "83 m · 17 edges · 8 turns · 6 pushes"
 pub fn open_rink(address: Str = "/", browser: Str = "tab") -> BrowserTab {
   tab = open_tab(address, browser: browser)
   tab.set_frame_rate(10)
+  tab
+}
+
+pub fn open_phone(width: Int, height: Int) -> BrowserTab {
+  tab = open_blank_tab()
+  tab.add_touch_screen()
+  tab.resize(width, height)
+  tab.visit("/")
+  tab.set_frame_rate(4)
   tab
 }
 
