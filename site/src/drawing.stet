@@ -1,30 +1,33 @@
 // The stroke that's being drawn. The figure on the ice is only replaced once this is finished.
 import browser
 import widgets/toasts
-import ./camera { Camera }
 import ./figure
+import ./pen { Pen }
 import ./show
-import ./stroke { Stroke }
+import ./stroke
 import ./vector { Vector }
 
-pub var draft: Stroke? = none
+var held: Pen? = none
+pub live draft = @held?.draft
 
 // Only the pointer that began a stroke draws it, so a resting palm does nothing.
 var pointer = 0
 
 pub fn begin(event: PointerEvent) {
-  if event.button != 0 or (@draft is not none and event.id != @pointer) { return }
+  if event.button != 0 or (@held is not none and event.id != @pointer) { return }
   @pointer = event.id
-  @draft = Stroke.through([place_of(event, Vector { x: event.x, y: event.y })])
+  @held = Pen(width_of(event))
+  follow(event)
 }
 
 pub fn follow(event: PointerEvent) {
-  if event.id != @pointer or @draft is none { return }
-  if edit @draft is some(line) {
-    for pixel in pixels_passed(event) { line.extend(place_of(event, pixel)) }
-  }
+  if event.id != @pointer { return }
+  edit nib = @held else return
 
-  if @draft?.is_full() == true {
+  // The window may have been resized since the stroke began.
+  scale = nib.width / width_of(event)
+  for pixel in pixels_passed(event) { nib.move_to(pixel * scale) }
+  if nib.draft.is_full() {
     finish(event)
     toasts.show("That's {stroke.longest} meters, which is all that she can skate in one go.")
   }
@@ -32,7 +35,7 @@ pub fn follow(event: PointerEvent) {
 
 pub fn finish(event: PointerEvent) {
   if event.id != @pointer { return }
-  line = @draft.take() else return
+  line = @held.take()?.stroke() else return
   if line.length < figure.shortest {
     toasts.show("Hold down and draw a longer line for her to skate.")
   } else {
@@ -44,7 +47,7 @@ pub fn interrupt(event: PointerEvent) {
   if event.id == @pointer { abandon() }
 }
 
-pub fn abandon() { @draft = none }
+pub fn abandon() { @held = none }
 
 // A browser sends at most one move for each frame, and folds the earlier ones into it. Some don't
 // give those back, and none does to a page on plain HTTP.
@@ -56,7 +59,4 @@ fn pixels_passed(event: PointerEvent) -> List<Vector> {
   moves.map(move => Vector { x: move.client_x, y: move.client_y } - corner)
 }
 
-// A stroke is always drawn on the whole rink, wherever the camera was.
-fn place_of(event: PointerEvent, pixel: Vector) -> Vector {
-  Camera {}.place_under(pixel * (camera.width / max(event.width, 1.0)))
-}
+fn width_of(event: PointerEvent) -> F64 { max(event.width, 1.0) }

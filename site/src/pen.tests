@@ -1,0 +1,91 @@
+// Lines that are drawn on screens of every size, with a pause somewhere along them.
+import math { tau }
+import random { Rng }
+import ./arc { Arc }
+import ./edge { Side }
+import ./figure
+
+// A hand on some screen, which reports a point every `step` meters.
+data Hand { width: F64, step: F64, has_whole_pixels: Bool }
+
+// Half of them are on a phone.
+fn any_hand(edit rng: Rng) -> Hand {
+  width = 320.0 + F64(rng.below(if rng.chance(0.5) { 80 } else { 1_200 }))
+  Hand { width, step: 0.02 * 25.0.pow(rng.float()), has_whole_pixels: rng.chance(0.5) }
+}
+
+fn Hand.pixels_along(self, curve: Arc) -> List<Vector> {
+  steps = (curve.length / @step).to_int_clamped(1)
+  List.filled_by(steps + 1, i => {
+    place = curve.point_at(curve.length * F64(i) / F64(steps))
+    pixel = Camera {}.project(place) * (@width / camera.width)
+    if @has_whole_pixels { Vector { x: pixel.x.round(), y: pixel.y.round() } } else { pixel }
+  })
+}
+
+fn Hand.draw(self, pixels: [Vector]) -> Stroke {
+  var nib = Pen(@width)
+  for pixel in pixels { nib.move_to(pixel) }
+  nib.stroke()
+}
+
+fn any_offset(edit rng: Rng) -> Vector {
+  Vector { x: F64(rng.below(3) - 1), y: F64(rng.below(3) - 1) }
+}
+
+// From 10 to 200 moves, none of them more than a pixel from the spot, across or down.
+fn any_pause(edit rng: Rng, spot: Vector) -> List<Vector> {
+  (way, offset, angle) = (rng.below(5), any_offset(edit rng), tau * rng.float())
+  List.filled_by(
+    10 + rng.below(191),
+    i => spot + match way {
+      0 => offset * F64(i % 2)
+      1 => offset * F64(i % 2 * 2 - 1)
+      2 => any_offset(edit rng)
+      3 => Vector { x: rng.float(), y: rng.float() } * 2.0 - Vector { x: 1.0, y: 1.0 }
+      else => Vector.toward(angle + 0.7 * F64(i))
+    },
+  )
+}
+
+// A line of two arcs that swings by `degrees` where they meet, and pauses there and at both ends.
+fn paused_line(seed: u16, degrees: F64) -> Stroke {
+  var rng = random.new(seed)
+  hand = any_hand(edit rng)
+  bend = if rng.chance(0.5) { Side.left } else { Side.right }
+  radius = arc.Radius(1.0 / (0.01 + 0.49 * rng.float()))
+  start = Vector { x: rng.float(), y: rng.float() }
+  first = Arc { start, heading: tau * rng.float(), bend, radius, length: 1.5 + rng.float() }
+  swing = (if rng.chance(0.5) { degrees } else { -degrees }).to_radians()
+  second = Arc { ..first, start: first.end(), heading: first.end_heading() + swing }
+  (before, after) = (hand.pixels_along(first), hand.pixels_along(second))
+  pauses = [before[0], after[0], after[after.size - 1]].map(spot => any_pause(edit rng, spot))
+  hand.draw(pauses[0] + before + pauses[1] + after[1..] + pauses[2])
+}
+
+fn turns_in(drawn: Stroke) -> Int? { figure.compose(drawn, :worn)?.track.pivots.size }
+
+test "no pause makes a turn in a smooth line" (seed: u16) {
+  set_time_limit(120s)
+  expect turns_in(paused_line(seed, 0.0)) == 0
+}
+
+test "nor adds one to a sharp point, nor takes its own away" (seed: u16) {
+  set_time_limit(120s)
+  expect turns_in(paused_line(seed, each(150.0, 180.0))) == 1
+}
+
+test "a pause of any length uses up none of the 400 meters" {
+  set_time_limit(120s)
+  hand = Hand { width: 320.0, step: 0.1, has_whole_pixels: true }
+  (start, spot, end) =
+    (Vector { x: 100.0, y: 99.0 }, Vector { x: 160.0, y: 99.0 }, Vector { x: 220.0, y: 99.0 })
+  pause = List.filled_by(20_001, i => spot + Vector { x: F64(i % 2) })
+  expect hand.draw([start] + pause + [end]) == hand.draw([start, spot, end])
+}
+
+test "nor does a tap become a figure, however long it trembles" (seed: u16) {
+  var rng = random.new(seed)
+  hand = any_hand(edit rng)
+  expect hand.draw(any_pause(edit rng, Vector { x: 160.0, y: 99.0 })).length < figure.shortest
+}
