@@ -39,6 +39,7 @@ The arcs are found by a search. So how near they stay to the stroke, and that sh
 ## Choices
 
 - The same points give the same figure, however quickly they reach the browser.
+- A pause within one pixel of a spot makes no turn, however long it lasts, and takes none from a real point. It uses none of the stroke's length either. Pauses are taken out as a stroke is finished, so a figure that was kept or sent with one stays as it is.
 - A point is sharp if the line swings by about 65° or more over the 0.4 m on each side of it, mostly at its tip, or makes a hairpin. If both sides curve against the point for 1.3 m, as two humps do, that's allowed for. So between arcs that long, with a radius of a meter or more, a right angle is a turn and 40° isn't, and an angle between those may be. A tip that the pointer cuts across counts for a little less, so a few such right angles in a hundred are missed. A point that's less than half a meter from an end, or from the last sharp point, may be smoothed over. If the line doubles back there, the tracing cuts across the spur.
 - If the arcs that are found stray about 0.3 m from the line, as they can where it shuttles on the spot, that stretch is fitted again without the places where it lingers.
 - An arc's radius is from 5 cm to 200 meters.
@@ -84,6 +85,8 @@ The arcs are found by a search. So how near they stay to the stroke, and that sh
 - A link holds the stroke and not the arcs, so a later change to the fit would change the figures in links that have been sent. Anyone can make a link, since its checksum only guards against accidents.
 - A tab that has been open since before there was a choice of ice can't read a figure on fresh ice or the pond, and clears it away when it next saves.
 - A device may report a quick stroke in too few points. So may a browser that holds back those between its frames, as every browser does for a page on plain HTTP. Drawing still works, but the points are joined by straight lines, which can put turns in a tight loop or cut off a sharp point.
+- A shake of more than one pixel from a spot may count as turns.
+- On a phone a pixel is 8 to 11 cm of ice, and a pause can leave the line a pixel out. That can tip a place that was nearly a turn, or only just one: a bend with a radius under a meter, a kink of 30° or more, or a corner under about 125°. So can a pause of under ten moves that ends off its spot, even on a straight line, which a few in 10,000 did.
 - A round bend with a radius under about 0.2 m counts as a hairpin, so the humps of very small letters get turns. Ten m's have 38 turns, where the letters have 20 points.
 - The page offers only the whole rink, though the camera can zoom.
 

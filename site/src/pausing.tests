@@ -19,15 +19,15 @@ fn offsets(way: Tremble, moves: Int) -> List<Vector> {
   })
 }
 
-// It pauses at the second of the three corners.
+// It pauses at the second of the three corners. `finger_move` would split each move into eight.
 fn draw_with_pause(tab: BrowserTab, corners: [(F64, F64)], pause: [Vector]) {
   pixels = line(corners).map(place => pixel_of(tab, place))
-  tab.finger_down(css("canvas"), pixels[0].x, pixels[0].y)
-  for pixel in [pixels[1]] + pause.map(offset => pixels[1] + offset) + [pixels[2]] {
-    tab.finger_move(css("canvas"), pixel.x, pixel.y)
+  for i, pixel in pixels[..2] + pause.map(offset => pixels[1] + offset) + pixels[2..] {
+    tab.point_at(css("canvas"), pixel.x, pixel.y)
+    if i == 0 { tab.pointer_down() }
   }
 
-  tab.finger_up()
+  tab.pointer_up()
 }
 
 test "a pause makes no turn in a level line" {

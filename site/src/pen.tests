@@ -89,3 +89,26 @@ test "nor does a tap become a figure, however long it trembles" (seed: u16) {
   hand = any_hand(edit rng)
   expect hand.draw(any_pause(edit rng, Vector { x: 160.0, y: 99.0 })).length < figure.shortest
 }
+
+// At the top of a curve, whole pixels may go up and down by one, so this stays between two tops.
+test "a line that never turns back is left just as it was drawn" (seed: u16) {
+  var rng = random.new(seed)
+  hand = any_hand(edit rng)
+  (heading, radius) = (tau / 4.0 * F64(rng.below(4)), arc.Radius(0.5 + 7.5 * rng.float()))
+  quarter = Arc { start: Vector {}, heading, bend: :left, radius, length: radius * tau / 4.0 }
+  pixels = hand.pixels_along(quarter)
+  expect hand.draw(pixels) == Stroke.through(pixels.map(pixel => Pen(hand.width).place_of(pixel)))
+}
+
+test "a line that pauses at every corner is ended at 400 meters, and no sooner" {
+  set_time_limit(120s)
+  var rng = random.new(1), nib = Pen(320.0), corners = 0
+  while not nib.draft.is_full() {
+    corner = Vector { x: if corners % 2 == 0 { 30.0 } else { 290.0 }, y: 60.0 + 4.0 * F64(corners) }
+    for pixel in [corner] + any_pause(edit rng, corner) { nib.move_to(pixel) }
+    corners += 1
+  }
+
+  // Each crossing takes 26 meters.
+  expect corners == 17 and nib.stroke() == nib.draft and turns_in(nib.stroke()) == 15
+}

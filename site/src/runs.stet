@@ -9,12 +9,12 @@ pub const side_span = 5
 
 // A point is sharp if the line swings by `sharp_angle` radians within `reach` points of it.
 const reach = 4
-const sharp_angle = 1.15
+pub const sharp_angle = 1.15
 
 // A small loop swings as far as a corner does, but a corner does most of that at its very tip. A
 // hairpin is too tight to glide round, however round it is.
 const tip_share = 0.78
-const hairpin_angle = 1.9
+pub const hairpin_angle = 1.9
 
 // Along a drawn arc, the swing may vary by this many radians.
 const shake_angle = 0.15
