@@ -145,3 +145,24 @@ test "a link has its own ice, and the same stroke on another ice is another figu
   tab.reload()
   expect summaries_back(tab) == [emma_on_fresh, emma_on_pond, emma]
 }
+
+// This was sent when it had only one.
+test "a link to a line that doubles back gets both turns, and so does the one that's then copied" {
+  set_time_limit(120s)
+  sent = "/#00980n6cfwcEBwQHBAcEBwQHBAcEBwQHBAcEBwQHBAcEBwQHBAcEBwQHBAcEBwQHBAcEBwQIBXl8eXx5fHh7eXx5fAcEBwQHBAcEBwQHBAcFBwQHBAcEBwQHBAcEBwQHBAcEBwQIBQcEBwQHBAcEBwQHBAcE238882e8"
+  tab = open_rink(sent)
+  expect not tab.is_visible(damaged) and summary(tab).contains(" 2 turns ")
+  other = open_rink(copy_link(tab), browser: "other")
+  expect summary(other) == summary(tab) and other.texts(css("li")) == tab.texts(css("li"))
+}
+
+// A link ends in the checksum of all the rest.
+test "a name has the same figure and the same link as when links to it were first sent" {
+  set_time_limit(120s)
+  (name, checksum, expected) = each(
+    ("Emma", "7d169a32", emma),
+    ("Ben", "0d6ec7e2", "77 m · 11 edges · 2 turns · 5 pushes"),
+    ("Dorothy", "492e485e", dorothy),
+  )
+  expect link_to(name).ends_with(checksum) and summary(open_rink(link_to(name))) == expected
+}

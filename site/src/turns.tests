@@ -159,6 +159,30 @@ test "nor at a gentle one between two that swing the other way" {
   expect_turns_at_sharp_corners(31426)
 }
 
+// A point every `step` meters along the sides between these corners.
+fn drawn_slowly(corners: [Vector], step: F64) -> List<Vector> {
+  var points: List<Vector> = [corners[0]]
+  for i in 1..corners.size {
+    steps = (corners[i - 1].distance(corners[i]) / step).round().to_int_clamped(1)
+    for j in 1..=steps {
+      points.push(corners[i - 1].mix(corners[i], F64(j) / F64(steps)))
+    }
+  }
+
+  points
+}
+
+// The rink is 1,020 pixels wide in a window of 1,400 by 850.
+test "a line that doubles back for 0.6 m or more gets both turns, at any angle" {
+  (back, way) = (each(0.6, 0.7, 0.8), Vector.toward(F64(5 * each(0..72)).to_radians()))
+  points = drawn_slowly([-2.0, 0.0, -back, 1.5].map(meters => way * meters), 0.04)
+  for line in [points, to_pixels(points, 1_020.0)] {
+    shown = skated(line)
+    last = shown.marks[shown.marks.size - 1].move
+    expect turns(shown).size == 2 and last.action == :glide and last.edge.travel == :forward
+  }
+}
+
 fn expect_steady_bends(line: [Vector]) {
   track = skated(line).track
   strides = track.routine.strides
