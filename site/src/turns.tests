@@ -183,6 +183,32 @@ test "a line that doubles back for 0.6 m or more gets both turns, at any angle" 
   }
 }
 
+// Five sharp points in a row, each 0.6 to 1 m from the last. Half of them go straight back.
+fn expect_turns_at_close_points(seed: u16) {
+  var rng = random.new(seed), heading = tau * rng.float()
+  var corners: List<Vector> = [Vector.toward(heading) * -1.5, Vector { x: rng.float() * 0.1 }]
+  for _ in 0..5 {
+    degrees = if rng.chance(0.5) { 180.0 } else { 135.0 + 90.0 * rng.float() }
+    heading += degrees.to_radians()
+    length = if rng.chance(0.5) { 0.6 } else { 0.6 + 0.4 * rng.float() }
+    corners.push(corners[corners.size - 1] + Vector.toward(heading) * length)
+  }
+
+  points = drawn_slowly(corners, 0.01 + 0.09 * rng.float())
+  track = skated(
+    if rng.chance(0.5) { points } else { to_pixels(points, 700.0 + F64(rng.below(800))) }
+  ).track
+  expect track.pivots.size == 5
+  for i, pivot in track.pivots {
+    expect motion.pose_at(track, pivot.at).position.distance(corners[i + 1]) < 0.3
+  }
+}
+
+test "she turns once at each of several close points, however slowly they're drawn" (seed: u16) {
+  set_time_limit(120s)
+  expect_turns_at_close_points(seed)
+}
+
 fn expect_steady_bends(line: [Vector]) {
   track = skated(line).track
   strides = track.routine.strides
