@@ -40,7 +40,8 @@ The arcs are found by a search. So how near they stay to the stroke, and that sh
 
 - The same points give the same figure, however quickly they reach the browser.
 - A pause within one pixel of a spot makes no turn, however long it lasts, and takes none from a real point. It uses none of the stroke's length either. Pauses are taken out as a stroke is finished, so a figure that was kept or sent with one stays as it is.
-- A point is sharp if the line swings by about 65° or more over the 0.4 m on each side of it, mostly at its tip, or makes a hairpin. If both sides curve against the point for 1.3 m, as two humps do, that's allowed for. So between arcs that long, with a radius of a meter or more, a right angle is a turn and 40° isn't, and an angle between those may be. A tip that the pointer cuts across counts for a little less, so a few such right angles in a hundred are missed. A point that's less than half a meter from an end, or from the last sharp point, may be smoothed over. If the line doubles back there, the tracing cuts across the spur.
+- A point is sharp if the line swings by about 65° or more over the 0.4 m on each side of it, mostly at its tip, or makes a hairpin. If both sides curve against the point for 1.3 m, as two humps do, that's allowed for. So between arcs that long, with a radius of a meter or more, a right angle is a turn and 40° isn't, and an angle between those may be. A tip that the pointer cuts across counts for a little less, so a few such right angles in a hundred are missed.
+- A line that doubles back for 0.6 m or more gets both turns, or for 0.7 m on a phone. A sharp point that's nearer than that to another, or within 0.7 m of an end, may be smoothed over. She may then face the wrong way from there on, and the tracing cuts across the spur.
 - If the arcs that are found stray about 0.3 m from the line, as they can where it shuttles on the spot, that stretch is fitted again without the places where it lingers.
 - An arc's radius is from 5 cm to 200 meters.
 - A turn that keeps its bend is a three turn if its point faces into the curve that she arrives on, and a bracket if it faces out. One that changes its bend is a rocker if it faces in, and a counter if it faces out.

@@ -16,6 +16,10 @@ pub const sharp_angle = 1.15
 const tip_share = 0.78
 pub const hairpin_angle = 1.9
 
+// Figures were once kept with their pauses, which are knots up to this many meters across. A line
+// that doubles back for 0.6 m is only just wider, since its stroke and its points fall short of it.
+const widest_knot = 0.305
+
 // Along a drawn arc, the swing may vary by this many radians.
 const shake_angle = 0.15
 
@@ -78,10 +82,33 @@ fn resampled(line: [Vector]) -> List<Vector> {
   points
 }
 
-// A corner makes several points in a row look sharp, so only the sharpest of them counts.
+// A hairpin swings as far a step or two from its tip as it does at it. So where two tips are close,
+// the point that's found for one can crowd out the other's, and that one's tip is put back.
 fn sharp_points(points: [Vector]) -> List<Int> {
   claim every at in result { 0 < at < points.size - 1 }
   claim every i in 1..result.size { result[i - 1] < result[i] }
+
+  // Putting one back moves no other, and loses none.
+  claim every at in sharpest_points(points) { result.has(at) }
+
+  sharpest = sharpest_points(points)
+  tips = List.filled_by(points.size, i => i).filter(i => is_tip(points, i))
+  found_tips =
+    sharpest.filter_map(at => nearby(tips, at, reach - 1).min_by(tip => (tip - at).abs()))
+  lost_tips = tips.filter(tip => not found_tips.has(tip) and doubles_back(points, tip, tips))
+  var found = List<Int>()
+  for i in reach + 1..points.size - 1 {
+    invariant every at in sharpest { at >= i or found.has(at) }
+
+    if sharpest.has(i) or lost_tips.has(i) { found.push(i) }
+  }
+
+  found
+}
+
+// A corner makes several points in a row look sharp, so only the sharpest of them counts.
+fn sharpest_points(points: [Vector]) -> List<Int> {
+  claim every at in result { reach < at < points.size - 1 }
 
   swings = List.filled_by(points.size, i => pointedness(points, i))
   var found = List<Int>()
@@ -95,6 +122,26 @@ fn sharp_points(points: [Vector]) -> List<Int> {
   }
 
   found
+}
+
+// It's sharp, and the line's two sides are closer together there than at the points beside it.
+fn is_tip(points: [Vector], i: Int) -> Bool {
+  if pointedness(points, i) < sharp_angle { return false }
+  [i - 2, i - 1, i, i + 1, i + 2].min_by(at => points[at - 2].distance(points[at + 2])) == i
+}
+
+// There's another tip near this one, one of the two is a hairpin, and it's no part of a knot.
+fn doubles_back(points: [Vector], tip: Int, tips: [Int]) -> Bool {
+  near = nearby(tips, tip, 2 * reach)
+  if near.size < 2 or near.all(at => pointedness(points, at) < hairpin_angle) { return false }
+  around = nearby(tips, tip, 3 * reach).map(at => points[at])
+  List
+    .filled_by(around.size - 1, i => around[i].distance(around[i + 1]))
+    .all(gap => gap > widest_knot)
+}
+
+fn nearby(tips: [Int], at: Int, steps: Int) -> List<Int> {
+  tips.filter(tip => (tip - at).abs() <= steps)
 }
 
 // How far the line swings at this point, or zero if it's only part of a round bend.

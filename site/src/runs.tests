@@ -1,4 +1,5 @@
 import math { tau }
+import random
 import ./shapes { circle, humps, line }
 
 test "a circle has no sharp point" { expect split(circle(each(0.5, 2.0, 8.0))).size == 1 }
@@ -23,6 +24,19 @@ test "a sharp point is found if it's half a meter from an end, or from the last 
   (back, near) = (Vector { x: -far }, Vector.toward(degrees.to_radians()) * 0.5)
   expect split([back, Vector {}, near]).size == 2 and split([near, Vector {}, back]).size == 2
   expect split([back, Vector {}, near, near + Vector { x: 3.0 }]).size == 3
+}
+
+// One pixel of the narrowest phone is 10 by 11.4 cm.
+test "a figure that was kept with a pause in it gains no point there" (seed: u16) {
+  var rng = random.new(seed)
+  pause = List.filled_by(rng.below(60), _ => Vector {
+    x: 0.1 * F64(rng.below(3) - 1),
+    y: 0.114 * F64(rng.below(3) - 1),
+  })
+
+  end = Vector.toward(tau * rng.float()) * 2.0
+  points = resampled([end * -1.0, Vector {}] + pause + [end])
+  expect sharp_points(points) == sharpest_points(points)
 }
 
 test "two humps meet at one sharp point" { expect split(humps()).size == 2 }

@@ -199,14 +199,20 @@ fn expect_turns_at_close_points(seed: u16) {
     if rng.chance(0.5) { points } else { to_pixels(points, 700.0 + F64(rng.below(800))) }
   ).track
   expect track.pivots.size == 5
+
+  // The stroke may stop 8 cm short of a tip, and its point may be found two steps before that.
   for i, pivot in track.pivots {
-    expect motion.pose_at(track, pivot.at).position.distance(corners[i + 1]) < 0.3
+    expect motion.pose_at(track, pivot.at).position.distance(corners[i + 1]) < 0.35
   }
 }
 
 test "she turns once at each of several close points, however slowly they're drawn" (seed: u16) {
   set_time_limit(120s)
   expect_turns_at_close_points(seed)
+}
+
+test "even where a point is found as far from its tip as it can be" {
+  expect_turns_at_close_points(each(26, 291, 25547))
 }
 
 fn expect_steady_bends(line: [Vector]) {
