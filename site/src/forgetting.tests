@@ -1,4 +1,4 @@
-import test_tabs { role, wait }
+import test_tabs { BrowserTab, role, wait }
 import ./gestures {
   appears_finished, copy_link, draw_dash, emma, forget, open_rink, summaries_back, summary, tom,
   type_name,
@@ -94,4 +94,27 @@ test "an eleventh figure, which two tabs left by saving at once, doesn't come ba
   forget(tab)
   tab.reload()
   expect summaries_back(tab).size == 9
+}
+
+// Chromium lets a site store this many characters, in its keys and their texts.
+const quota = 5_242_880
+
+// Fills the site's storage, all but `room` characters.
+fn fill_storage(tab: BrowserTab, room: Int = 0) {
+  tab.store(:local, "filler", "", is_heard: false)
+  used = tab.stored_keys(:local).sum(key => key.size + (tab.stored(:local, key) else "").size)
+  tab.store(:local, "filler", "x".repeat(quota - used - room), is_heard: false)
+}
+
+test "forgetting a figure to make room saves the one that's waiting" {
+  set_time_limit(120s)
+  tab = open_rink()
+  type_name(tab, "Emma")
+  fill_storage(tab)
+  type_name(tab, "Tom")
+  expect tab.is_visible("This browser won't save, so figures won't be kept.")
+  tab.click("Earlier")
+  forget(tab)
+  tab.reload()
+  expect summary(tab) == tom and tab.is_disabled("Earlier")
 }
