@@ -1,10 +1,12 @@
 import test_tabs { BrowserTab, role, wait }
 import ./gestures {
-  appears_finished, copy_link, draw_dash, emma, forget, open_rink, summaries_back, summary, tom,
-  type_name,
+  appears_finished, chosen_ice, copy_link, draw_dash, emma, forget, open_rink, summaries_back,
+  summary, tom, type_name,
 }
 import ./lettering
 import ./notation
+import ./stroke { Stroke }
+import ./vector { Vector }
 
 with test_tabs
 
@@ -117,4 +119,49 @@ test "forgetting a figure to make room saves the one that's waiting" {
   forget(tab)
   tab.reload()
   expect summary(tab) == tom and tab.is_disabled("Earlier")
+}
+
+// Each figure that a tab can step back through, as its length and its ice, the oldest first.
+fn figures_in(tab: BrowserTab) -> List<Text> {
+  while tab.is_enabled("Later") { tab.click("Later") }
+  var found = List<Text>()
+  loop {
+    found.insert(0, "{summary(tab).cut(' ').0} {chosen_ice(tab)}")
+    if tab.is_disabled("Earlier") { return found }
+    tab.click("Earlier")
+  }
+}
+
+test "whatever is waiting is saved once any tab forgets a figure, and no other is lost" {
+  set_time_limit(120s)
+  (has_choice, has_figure) = each((true, false), (false, true), (true, true))
+  (dashes, is_other_tab) = (each(1, 9), each(false, true))
+  tab = open_rink()
+  var expected = List<Text>()
+  for meters in 2..2 + dashes {
+    dash = Stroke.through([Vector {}, Vector { x: F64(meters) }])
+    tab.store(:local, "figure/{meters}", notation.write(dash, :worn))
+    expected.push("{meters} Worn")
+  }
+
+  type_name(tab, "Emma")
+  fill_storage(tab)
+  before = figures_in(open_rink())
+  tab.click("Earlier")
+  if has_choice {
+    tab.click("Pond")
+    expected[dashes - 1] = "{dashes + 1} Pond"
+  }
+
+  if has_figure {
+    draw_dash(tab, 14)
+    expected.push("14 {chosen_ice(tab)}")
+  }
+
+  expect figures_in(open_rink()) == before
+  tab.click(if has_figure { "Earlier" } else { "Later" })
+  forgetter = if is_other_tab { open_rink() } else { tab }
+  expect summary(forgetter) == emma
+  forget(forgetter)
+  expect figures_in(open_rink()) == expected
 }
