@@ -70,7 +70,7 @@ The arcs are found by a search. So how near they stay to the stroke, and that sh
 
 - The last ten figures outlast a reload and a closed browser, and the page opens on the newest, finished. All of a browser's tabs share one list, in the order that the figures were made, even if the clock is set back.
 - No tab changes what's on another's ice. A figure that's forgotten or dropped in another tab stays on the ice until it's left, and “Earlier” and “Later” go on from where it was.
-- If the browser won't save, the page says so in one notice, and keeps the figure in that tab alone. It tries again whenever a figure is made, forgotten or put on another ice, and drops no older one from the browser until that works.
+- If the browser won't save, the page says so in one notice, and keeps the figure in that tab alone. It tries again whenever a figure is made, forgotten or put on another ice, in any tab, and when the tab is shown. So a figure or a choice of ice that's waiting is saved once a forgetting makes room for it. No older figure is dropped from the browser until that works.
 - Each figure is saved apart. If one can't be read, the page says so and opens on the others, or empty if there are none. What can't be read is cleared away when a figure is next saved or forgotten.
 - A link holds the stroke itself and its ice, after the `#`, in fewer than 16,000 letters, digits, `-` and `_`. Opening it, or pasting it into an open page, makes a new figure. If the same stroke is already kept on the same ice, its newest copy is performed and keeps its place. On another ice it's another figure. The link is then taken out of the address, so a reload doesn't open it again.
 - Anything else after the `#` gets “This link is damaged.”, and changes nothing. So does a line that couldn't have been drawn: one that's too short, too long, nearer to the boards than she may skate, or in steps under 8 cm.

@@ -165,3 +165,15 @@ test "whatever is waiting is saved once any tab forgets a figure, and no other i
   forget(forgetter)
   expect figures_in(open_rink()) == expected
 }
+
+test "forgetting a figure that's waiting doesn't first drop the oldest to save it" {
+  set_time_limit(120s)
+  tab = open_rink()
+  for meters in 2..=11 { draw_dash(tab, meters) }
+  before = figures_in(open_rink())
+  tab.set_storage_full(true)
+  type_name(tab, "Tom")
+  tab.set_storage_full(false)
+  forget(tab)
+  expect figures_in(open_rink()) == before
+}

@@ -43,6 +43,9 @@ task follow_other_tabs {
   loop {
     await Window.wait_for(["storage", "visibilitychange", "pageshow"])
     _ = shelf.load(edit @kept)
+
+    // One of them may have forgotten a figure, and so made room.
+    if not @kept.is_saved() { shelf.save(edit @kept) }
   }
 }
 
@@ -100,11 +103,13 @@ pub fn bring_back(way: Way) {
 pub fn forget() {
   number = @kept.shown?.number else return
 
-  // Two tabs that saved at once may have left an eleventh, which mustn't come back.
+  // Two tabs that saved at once may have left an eleventh, which mustn't come back. A figure that's
+  // waiting isn't saved yet, since it could drop the oldest when there's about to be room for both.
   _ = shelf.load(edit @kept)
-  shelf.save(edit @kept)
+  if @kept.is_saved() { shelf.save(edit @kept) }
   if shelf.erase(number) {
     @kept.forget()
+    shelf.save(edit @kept)
     show_finished()
   } else {
     toasts.show("This browser wouldn't forget the figure.", kind: :error)
