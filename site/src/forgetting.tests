@@ -1,7 +1,7 @@
 import test_tabs { BrowserTab, role, wait }
 import ./gestures {
-  appears_finished, chosen_ice, copy_link, draw_dash, emma, forget, open_rink, summaries_back,
-  summary, tom, type_name,
+  appears_finished, chosen_ice, copy_link, drag_along, draw_dash, emma, forget, open_rink,
+  summaries_back, summary, tom, type_name,
 }
 import ./lettering
 import ./notation
@@ -176,4 +176,19 @@ test "forgetting a figure that's waiting doesn't first drop the oldest to save i
   tab.set_storage_full(false)
   forget(tab)
   expect figures_in(open_rink()) == before
+}
+
+test "a stroke that's finished while it asks withdraws the question, and nothing is erased" {
+  set_time_limit(120s)
+  tab = open_rink()
+  type_name(tab, "Emma")
+  drag_along(tab, [Vector { x: -5.0 }, Vector { x: 5.0 }])
+  tab.press_in("Forget", "enter")
+  expect tab.is_visible("Forget this figure?")
+  tab.pointer_up()
+  expect not tab.is_visible(role(:dialog)) and figures_in(tab) == ["76 Worn", "10 Worn"]
+  tab.reload()
+  expect figures_in(tab) == ["76 Worn", "10 Worn"]
+  forget(tab)
+  expect figures_in(open_rink()) == ["10 Worn"]
 }
