@@ -13,8 +13,9 @@ import ./shelf
 import ./show
 import ./stage { Stage }
 
-// Nothing is forgotten unless the person has said yes.
+// Nothing is forgotten unless the person has said yes, and then only what they were asked about.
 claim before shelf.erase(_) { dialog.confirm returned true }
+claim before shelf.erase(number) { figure_buttons.agreed_to_forget returned some(number) }
 claim never uses Storage.set except [shelf.save, shelf.erase]
 
 with Copier = BrowserCopier {}

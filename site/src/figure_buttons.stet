@@ -31,14 +31,7 @@ pub view FigureButtons() {
   action ask_to_forget() {
     skip if running
 
-    is_sure = await dialog.confirm(
-      "Forget this figure?",
-      detail: "It can't be brought back.",
-      accept: "Forget it",
-      decline: "Keep it",
-      is_destructive: true,
-    )
-    if is_sure { show.forget() }
+    if (await agreed_to_forget()) is not none { show.forget() }
   }
 
   <div class="figure-buttons" role="group" aria-label="This figure">
@@ -50,6 +43,19 @@ pub view FigureButtons() {
   if @refused is some((what, text)) {
     <CopyByHand what={what} text={text} on.close={@refused = none}/>
   }
+}
+
+// Asks about the figure that's on the ice, and gives its number if the answer is yes.
+fn agreed_to_forget() -> Int? {
+  number = try show.kept.shown?.number
+  is_sure = await dialog.confirm(
+    "Forget this figure?",
+    detail: "It can't be brought back.",
+    accept: "Forget it",
+    decline: "Keep it",
+    is_destructive: true,
+  )
+  if is_sure { number } else { none }
 }
 
 // As with "Earlier", `disabled` would cost a keyboard user their place.
