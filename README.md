@@ -27,7 +27,7 @@ The proofs are about what the page works out. What it then paints and prints, wh
 | She coasts to her stop, and never stops short. | She makes no push in the last 2.5 m if no turn is left and she'd still be moving at the end without it. Only in that closing coast does she drop below 2 m/s, and then she stays on the same foot. She's still moving at the end of every leg. | That the performance reaches the end. |
 | The ice never changes her line. | On any two ices she skates the same arcs, facing the same way, and makes the same turns, at the same places and with the same names. A meter slows her as “The ice” says below. | That her edges and turns leave the same marks. |
 | Choosing an ice changes just that figure's ice. | The rink has the ice of the figure that's on it. A choice adds, loses and moves no figure in the tab's list, and changes no stroke and no other figure's ice. Choosing the same ice changes nothing. A choice that couldn't be saved is given up if the figure has since gone from storage, or been saved on another ice. | That she starts again. |
-| Only “Forget” or ten newer figures lose a figure. | This much, about a tab's own list: a new figure goes after the newest, and only an eleventh drops one, the oldest. Stepping goes to the next figure that way, and changes none. Forgetting removes just the one on the ice, and shows the one before, or else the one after, or else none. Catching up with storage leaves the rink alone, and drops a figure only for ten newer ones, or if it was saved and is now gone or can't be read. “Forget” erases a figure only after a yes, though not always the one that it asked about. | That the right figures are saved, and that no other is cleared from storage. |
+| Only “Forget” or ten newer figures lose a figure. | This much, about a tab's own list: a new figure goes after the newest, and only an eleventh drops one, the oldest. Stepping goes to the next figure that way, and changes none. Forgetting removes just the one on the ice, and shows the one before, or else the one after, or else none. Catching up with storage leaves the rink alone, and drops a figure only for ten newer ones, or if it was saved and is now gone or can't be read. “Forget” erases a figure only after a yes, and only the one that the question was for. | That the question is for the figure that's on the ice as it opens, and is withdrawn when another comes. That the right figures are saved, and that no other is cleared from storage. |
 | A figure comes back just as it was. | Only that a link finds the newest figure in the list with its stroke and its ice, if there is one. | That a stroke and its ice are read back exactly and give the same figure, and that its link is under 16,000 characters. |
 | No link, and nothing that was saved, shows a figure that breaks her rules. | A figure's text is refused if any one byte of it is changed, or if it's cut short. The second is proved for texts under 64 KB, which is four times the longest link. | Refusing a line that's too short, too long, outside the boards, or in steps that are too small. |
 | The picture has the whole figure. | | Its frame, its size, and that it's the same wherever she is and on any screen, and differs on each ice. What's painted in it has only been looked at. |
@@ -76,7 +76,7 @@ The arcs are found by a search. So how near they stay to the stroke, and that sh
 - Anything else after the `#` gets “This link is damaged.”, and changes nothing. So does a line that couldn't have been drawn: one that's too short, too long, nearer to the boards than she may skate, or in steps under 8 cm.
 - The picture is signature.png, 2,400 pixels wide. It has the finished tracing, her closing pose and her reflection, with a small margin and no mark lit. It takes in at least 8 m across, and is never taller than it's wide.
 - “Copy moves” copies the summary, and then a line for each row. If the browser refuses either copy, the text is shown in a dialog. Copying and saving a picture don't interrupt her.
-- “Forget” asks first. Then the figure before appears finished, or else the one after, or else the empty rink.
+- “Forget” asks first. If another figure comes onto the ice meanwhile, the question is withdrawn and nothing is erased. After a yes, the figure before appears finished, or else the one after, or else the empty rink.
 - The four buttons are disabled on an empty rink, and can still have the focus, as “Earlier” and “Later” can.
 - The empty rink reads “Draw your signature here”, except while a stroke is being drawn. The near boards are painted outside the ice, so they hide none of it.
 

@@ -27,11 +27,17 @@ pub view FigureButtons() {
     }
   }
 
-  // A link that's pasted in meanwhile withdraws the question, and nothing else can change the ice.
   action ask_to_forget() {
     skip if running
 
-    if (await agreed_to_forget()) is not none { show.forget() }
+    if (await agreed_to_forget()) is some(number) { show.forget(number) }
+  }
+
+  // The question would seem to be about any figure that came onto the ice behind it.
+  task withdraw_question {
+    restart on show.showings
+
+    ask_to_forget.stop()
   }
 
   <div class="figure-buttons" role="group" aria-label="This figure">

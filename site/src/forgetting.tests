@@ -192,3 +192,29 @@ test "a stroke that's finished while it asks withdraws the question, and nothing
   forget(tab)
   expect figures_in(open_rink()) == ["10 Worn"]
 }
+
+test "so does one that's ended at 400 meters" {
+  set_time_limit(120s)
+  tab = open_rink()
+  type_name(tab, "Emma")
+  drag_along(tab, List.filled_by(16, i => Vector { x: if i % 2 == 0 { 13.0 } else { -13.0 } }))
+  tab.press_in("Forget", "enter")
+
+  // It has gone 390 meters, and the dialog is over the middle of the rink.
+  tab.point_at(role(:dialog), 200.0, 20.0)
+  expect not tab.is_visible(role(:dialog))
+  tab.pointer_up()
+  expect figures_in(open_rink()).size == 2
+}
+
+test "the question stands while its figure stays on the ice" {
+  set_time_limit(120s)
+  tab = open_rink()
+  type_name(tab, "Emma")
+  drag_along(tab, [Vector {}, Vector { x: 1.0 }])
+  tab.press_in("Forget", "enter")
+  tab.pointer_up()
+  type_name(open_rink(), "Tom")
+  tab.click("Forget it")
+  expect summaries_back(open_rink()) == [tom]
+}

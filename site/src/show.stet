@@ -100,8 +100,9 @@ pub fn bring_back(way: Way) {
   if @kept.go(way) { show_finished() }
 }
 
-pub fn forget() {
-  number = @kept.shown?.number else return
+// This does nothing unless that figure is still on the ice.
+pub fn forget(number: Int) {
+  if @kept.shown?.number != number { return }
 
   // Two tabs that saved at once may have left an eleventh, which mustn't come back. A figure that's
   // waiting isn't saved yet, since it could drop the oldest when there's about to be room for both.
