@@ -14,13 +14,14 @@ fn any_hand(edit rng: Rng) -> Hand {
   Hand { width, step: 0.02 * 25.0.pow(rng.float()), has_whole_pixels: rng.chance(0.5) }
 }
 
+fn Hand.pixel_at(self, place: Vector) -> Vector {
+  pixel = Camera {}.project(place) * (@width / camera.width)
+  if @has_whole_pixels { Vector { x: pixel.x.round(), y: pixel.y.round() } } else { pixel }
+}
+
 fn Hand.pixels_along(self, curve: Arc) -> List<Vector> {
   steps = (curve.length / @step).to_int_clamped(1)
-  List.filled_by(steps + 1, i => {
-    place = curve.point_at(curve.length * F64(i) / F64(steps))
-    pixel = Camera {}.project(place) * (@width / camera.width)
-    if @has_whole_pixels { Vector { x: pixel.x.round(), y: pixel.y.round() } } else { pixel }
-  })
+  List.filled_by(steps + 1, i => @pixel_at(curve.point_at(curve.length * F64(i) / F64(steps))))
 }
 
 fn Hand.draw(self, pixels: [Vector]) -> Stroke {
@@ -72,7 +73,7 @@ test "no pause makes a turn in a smooth line" (seed: u16) {
 
 test "nor adds one to a sharp point, nor takes its own away" (seed: u16) {
   set_time_limit(120s)
-  expect turns_in(paused_line(seed, each(150.0, 180.0))) == 1
+  expect turns_in(paused_line(seed, each(135.0, 150.0, 180.0))) == 1
 }
 
 test "a pause of any length uses up none of the 400 meters" {
@@ -111,4 +112,29 @@ test "a line that pauses at every corner is ended at 400 meters, and no sooner" 
 
   // Each crossing takes 26 meters.
   expect corners == 17 and nib.stroke() == nib.draft and turns_in(nib.stroke()) == 15
+}
+
+// On a phone, whole pixels or a pause can leave its tip flat, which the fit takes for a round bend.
+fn turns_in_v(hand: Hand, pause: [Vector]) -> Int? {
+  (tip, steps) = (Vector { y: -3.0 }, (6.7 / hand.step).to_int_clamped(1))
+  sides = [-3.0, 3.0].map(
+    x => List.filled_by(
+      steps,
+      i => hand.pixel_at(tip.mix(Vector { x, y: 3.0 }, F64(i + 1) / F64(steps))),
+    )
+  )
+  at_tip = ([Vector {}] + pause).map(offset => hand.pixel_at(tip) + offset)
+  turns_in(hand.draw(sides[0].reversed() + at_tip + sides[1]))
+}
+
+test "a V keeps its turn on a phone, with a pause at its tip or without" {
+  set_time_limit(120s)
+  step = each(0.02, 0.04, 0.05, 0.1, 0.25, 1.0, 7.0)
+  hand = Hand { width: F64(each(320..=390)), step, has_whole_pixels: each(true, false) }
+  expect turns_in_v(hand, []) == 1
+  for offset in [Vector { x: 1.0 }, Vector { y: 1.0 }, Vector { y: -1.0 }] {
+    for other in [Vector {}, offset * -1.0] {
+      expect turns_in_v(hand, [offset, other].repeat(10)) == 1
+    }
+  }
 }

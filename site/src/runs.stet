@@ -14,7 +14,7 @@ pub const sharp_angle = 1.15
 // A small loop swings as far as a corner does, but a corner does most of that at its very tip. A
 // hairpin is too tight to glide round, however round it is.
 const tip_share = 0.78
-pub const hairpin_angle = 1.9
+const hairpin_angle = 1.9
 
 // Figures were once kept with their pauses, which are knots up to this many meters across. A line
 // that doubles back for 0.6 m is only just wider, since its stroke and its points fall short of it.

@@ -1,7 +1,7 @@
 // Takes the pauses out of the pixels that a pointer has passed. On a phone one pixel is up to 11 cm
 // of ice, so a finger that rests there draws a knot of sharp points. Ignoring every small move
 // would blunt the real ones, so this changes a line only where it turns back on itself.
-import ./runs { hairpin_angle, sharp_angle }
+import ./runs { sharp_angle }
 import ./vector { Vector, turn_between }
 
 // A resting finger stays this many pixels from its spot, across and down. A browser rounds its
@@ -11,22 +11,20 @@ const reach = 1.005
 // The way that a line runs is judged from this many pixels away, which is clear of any pause.
 const clearance = 3.2
 
+// A point that's sharper than this may come back over its own pixels, with no tremble at all.
+const retracing_angle = 90.0.to_radians()
+
 // These are positions in a trail. All of `start..end` is within reach of one spot, and `first` and
 // `last` are where it first and last turns back.
 data Pause { start: Int, first: Int, last: Int, end: Int }
 
-// Each pause becomes one spot, and the steady way in to it and out of it.
 pub fn steadied(trail: [Vector]) -> List<Vector> {
   var steady = List<Vector>(), done = 0
   for i in 1..trail.size - 1 {
     if i < done or not turns_back(trail, i) { continue }
     pause = pause_at(trail, i, done)
     steady.extend(trail[done..pause.start])
-    spot = spot_of(pause, trail, steady)
-    way_in = approach(steady.last() else spot, trail[pause.start..=pause.first], spot)
-    way_out =
-      approach(trail.get(pause.end) else spot, trail[pause.last..pause.end].reversed(), spot)
-    steady.extend(way_in + [spot] + way_out.reversed())
+    steady.append(meant_by(pause, trail, steady))
     done = pause.end
   }
 
@@ -66,28 +64,31 @@ fn resting_count(pixels: [Vector]) -> Int {
   pixels.size
 }
 
-// Where the finger meant to be. `steady` is the line up to the pause.
-fn spot_of(pause: Pause, trail: [Vector], steady: [Vector]) -> Vector {
+// The pixels that take a pause's place. `steady` is the line up to it.
+fn meant_by(pause: Pause, trail: [Vector], steady: [Vector]) -> List<Vector> {
   Pause { start, first, last, end } = pause
   (resting, shaking) = (trail[start..end], trail[first..=last])
   middle = mean(shaking)
-  (some(entry), some(exit)) = (steady.last(), trail.get(end)) else return middle
+  (some(entry), some(exit)) = (steady.last(), trail.get(end)) else return [middle]
   from = steady.last_where(pixel => pixel.distance(middle) > clearance) else entry
   to = trail[end..].first_where(pixel => pixel.distance(middle) > clearance) else exit
   swing = turn_between((middle - from).angle(), (to - middle).angle()).abs()
 
-  // A sharp point keeps its tip, and a smooth line doesn't gain one.
+  // If the finger keeps coming back to a pixel that it arrived by, a cut there leaves no trace.
   outward = if swing >= sharp_angle { 1.0 } else { -1.0 }
-  tip = resting.min_by(pixel => -detour(entry, pixel, exit)) else panic("the pause is empty")
-
-  // If the finger keeps coming back to a pixel that it arrived by, a cut there leaves no trace. But
-  // a hairpin comes back over its own pixels too.
   homes = trail[start..=first].filter(
     pixel => shaking.all(other => are_within(pixel, other, reach)) and visits(pixel, resting) > 1
   )
   home = homes.min_by(pixel => (-visits(pixel, resting), -outward * detour(entry, pixel, exit)))
-  if home is some(spot) and swing < hairpin_angle { return spot }
-  if swing >= sharp_angle { tip } else { mean(trail[max(first - 1, start)..min(last + 2, end)]) }
+
+  // A sharp point keeps its tip and nothing else, since a flat one would pass for a round bend.
+  if swing >= (if home is none { sharp_angle } else { retracing_angle }) {
+    return [resting.min_by(pixel => -detour(entry, pixel, exit)) else panic("the pause is empty")]
+  }
+
+  spot = home else mean(trail[max(first - 1, start)..min(last + 2, end)])
+  way_out = approach(exit, trail[last..end].reversed(), spot).reversed()
+  approach(entry, trail[start..=first], spot) + [spot] + way_out
 }
 
 // The first of `pixels`, for as long as they lead from `from` straight on toward `spot`.
