@@ -6,20 +6,20 @@ The figures are kept in the browser. “Copy link”, “Save picture”, “Cop
 
 It's written in Stet, whose pages are experimental. It has been tried only in Chromium.
 
-    stet run --watch    # serves the page
-    stet test --scripts # runs the tests
-    stet prove          # proves the claims
+    stet run --watch      # serves the page
+    stet test --scripts   # runs the tests
+    stet prove            # proves the claims
 
 ## The rules
 
 What's proved about her skating holds for any stroke, on all three ices. Her path is worked out in *legs*, which are pieces of arc up to 1.5 m long, and she may push only at the start of one.
 
-The proofs are about what the page works out. What it then paints and prints, what its controls do, and its reading and writing of the browser's storage are only tested. [REVIEWS.md](REVIEWS.md) has the bugs that are known.
+The proofs are about what the page works out. What it then paints and prints, what its controls do, and its reading and writing of the browser's storage are only tested. What's known not to work is under “Limits”, and [REVIEWS.md](REVIEWS.md) has past reviews.
 
 | Rule | Proved | Only tested |
 |-|-|-|
 | She leans toward the center of her arc. | Her edge bends the way her arc does. She always leans by 2° to 31°, straight at that arc's center, to within a millionth of a radian. | Finding which arc she's on and where its center is, and that her body follows the lean. |
-| Each sharp turn switches between forward and backward once. | She switches once for each sharp point that was found, and at no other time. The list has one turn for each. | Finding the sharp points, and that she turns within 0.3 m of each one that was found. |
+| Each sharp turn switches between forward and backward once. | She switches once for each sharp point that was found, and at no other time. The list has one turn for each. Looking again for a point that a close one crowded out loses and moves no other. | Finding the sharp points, that a pause adds and loses none, that a quick stroke loses none of its points, and that she turns within 0.3 m of each one that was found. |
 | The tracing follows the stroke. | | It's never more than 0.3 m from the stroke. It passes within 0.3 m of all of the stroke, except that it may cut off a spur within 0.6 m of a turn or an end. |
 | She leaves each turn on the foot that she entered it on. | She's on the same foot on both sides of the point. The row after a turn is the edge that she leaves it on, so the list never ends with a turn. | How far past the point she stays on that foot. |
 | The list matches the tracing in number and order. | The list has every edge, push and turn that she makes, in order, and nothing else. Each has one mark, in the same order. A turn is named by its bends and the way that its point faces. | What each mark draws and where it lies, and judging which way a point faces. |
@@ -52,7 +52,7 @@ The arcs are found by a search. So how near they stay to the stroke, and that sh
 - If the device asks for less motion when a figure is made, it appears finished: the whole tracing, her closing pose, and the list at its first row with no row dimmed. Nothing moves until she's asked to skate, and then she performs as usual. A figure that's brought back appears in the same way, on any device.
 - A new figure goes after the newest, whichever is on the ice, and only an eleventh drops one, the oldest. A tap, a refused name or a stroke that's given up adds none. A name that's typed twice is two figures.
 - “Earlier” and “Later” can have the focus even when they're disabled, so that a keyboard user keeps their place. On a phone the list's panel has one height, so that the rink doesn't jump when the figure changes.
-- The list scrolls to each move as she begins it, unless the pointer or the focus is on a row.
+- The list scrolls to each move as she begins it, unless the pointer or the focus is on a row, as far as “Limits” allows.
 - The performance lingers over turns, and she's drawn larger than life.
 - A stroke is 1.5 to 400 meters long, and one that would be longer is ended there. A typed name has up to ten letters, from A to Z, and may have spaces too.
 
@@ -83,12 +83,18 @@ The arcs are found by a search. So how near they stay to the stroke, and that sh
 ## Limits
 
 - Figures are kept in one browser, for as long as it keeps the site's data. One that's killed may lose its last minute of saves.
-- A link holds the stroke and not the arcs, so a later change to the fit would change the figures in links that have been sent. Anyone can make a link, since its checksum only guards against accidents.
+- Opening a link with ten figures kept drops the oldest, without a notice.
+- The notice that figures won't be kept isn't repeated while saving goes on failing.
+- A link holds the stroke and not the arcs, so a later change to the fit would change the figures in links that have been sent. A figure that was kept or sent without the turn at a point close to a hairpin now has that turn. Anyone can make a link, since its checksum only guards against accidents.
 - A tab that has been open since before there was a choice of ice can't read a figure on fresh ice or the pond, and clears it away when it next saves.
-- A device may report a quick stroke in too few points. So may a browser that holds back those between its frames, as every browser does for a page on plain HTTP. Drawing still works, but the points are joined by straight lines, which can put turns in a tight loop or cut off a sharp point.
+- A device may report a quick stroke in too few points. So may a browser that holds back those between its frames, as browsers are meant to for a page on plain HTTP. Drawing still works, but the points are joined by straight lines, which can put turns in a tight loop or cut off a sharp point.
+- A palm that lands before the finger or pen stops the drawing until it's lifted.
+- A stroke is flattened 0.9 m inside the boards, which can put turns in a smooth loop.
+- A corner under about 80° may be missed. So are a few right angles in a hundred, if the pointer cuts across their tips or reports only whole pixels. On a phone that can happen, ever more rarely, up to about 125°.
 - A shake of more than one pixel from a spot may count as turns.
-- On a phone a pixel is 8 to 11 cm of ice, and a pause can leave the line a pixel out. That can tip a place that was nearly a turn, or only just one: a bend with a radius under a meter, a kink of 30° or more, or a corner under about 125°. So can a pause of under ten moves that ends off its spot, even on a straight line, which a few in 10,000 did.
+- On a phone a pixel is 8 to 11 cm of ice, and a pause can leave the line a pixel out. That can tip a place that was nearly a turn, or only just one: a bend with a radius of a meter or less, a kink of 30° or more, or a corner under about 125°. So can a pause of under ten moves that ends off its spot, even on a straight line, which a few in 10,000 did.
 - A round bend with a radius under about 0.2 m counts as a hairpin, so the humps of very small letters get turns. Ten m's have 38 turns, where the letters have 20 points.
+- Once the mouse has left the list, it may scroll away from a row that has the focus.
 - The page offers only the whole rink, though the camera can zoom.
 
 ## Stet's parts

@@ -50,7 +50,7 @@ pub fn interrupt(event: PointerEvent) {
 pub fn abandon() { @held = none }
 
 // A browser sends at most one move for each frame, and folds the earlier ones into it. Some don't
-// give those back, and none does to a page on plain HTTP.
+// give those back, or only to a page on HTTPS.
 fn pixels_passed(event: PointerEvent) -> List<Vector> {
   own = browser.event_of(event.handle)?.as<browser.PointerEvent>()
   moves = (own?.get_coalesced_events() catch _ { none }) else []

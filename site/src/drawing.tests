@@ -1,5 +1,5 @@
 import test_tabs { css, wait }
-import ./gestures { drag_along, draw, is_silver, open_rink, pixel_of, summary }
+import ./gestures { drag_along, draw, is_gold, is_silver, open_rink, pixel_of, summary }
 import ./shapes { circle, humps, line }
 
 with test_tabs
@@ -13,6 +13,15 @@ test "a stroke is left as a silver tracing, where it was drawn" {
   expect summary(tab) == humps_summary
   expect is_silver(tab, -3.0, 3.0) and is_silver(tab, 3.0, 3.0)
   expect not is_silver(tab, 0.0, 3.0) and not is_silver(tab, -3.0, -3.0)
+}
+
+test "the line is shown as it's drawn" {
+  tab = open_rink()
+  drag_along(tab, line([(-9.0, 2.0), (0.0, 2.0)]))
+  expect is_gold(tab, -4.0, 2.0) and not is_gold(tab, 4.0, 2.0)
+  pixel = pixel_of(tab, Vector { x: 9.0, y: 2.0 })
+  tab.point_at(css("canvas"), pixel.x, pixel.y)
+  expect is_gold(tab, -4.0, 2.0) and is_gold(tab, 4.0, 2.0)
 }
 
 test "a tap gets a hint, and keeps the figure" {
