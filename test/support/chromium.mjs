@@ -7,7 +7,7 @@ import { createServer } from "node:http"
 import { tmpdir } from "node:os"
 import { delimiter, join } from "node:path"
 
-const { SITE, PORT, SKIP_FILE, CHROME, CHROME_PATH, PATH } = process.env
+const { SITE, SKIP_FILE, CHROME, CHROME_PATH, PATH } = process.env
 
 function findChromium() {
   const names = ["chromium", "chromium-browser", "google-chrome"]
@@ -15,13 +15,16 @@ function findChromium() {
   return CHROME ?? CHROME_PATH ?? onPath.find(existsSync)
 }
 
-function serve() {
-  return createServer((request, response) => {
+async function serve() {
+  const server = createServer((request, response) => {
     const file = join(SITE, request.url === "/" ? "index.html" : request.url)
     if (!existsSync(file)) return response.writeHead(404).end()
     response.setHeader("content-type", file.endsWith(".js") ? "text/javascript" : "text/html")
     response.end(readFileSync(file))
-  }).listen(Number(PORT), "127.0.0.1")
+  })
+
+  await once(server.listen(0, "127.0.0.1"), "listening")
+  return server
 }
 
 // Gives a function that sends one command of the DevTools protocol, and waits for its answer.
@@ -43,7 +46,7 @@ function connect(chromium) {
 export const sleep = ms => new Promise(resolve => setTimeout(resolve, ms))
 
 // Each tab has a browser's storage to itself.
-async function openTab(command, width, height) {
+async function openTab(command, url, width, height) {
   const { browserContextId } = await command("Target.createBrowserContext")
   const { targetId } = await command("Target.createTarget", { url: "about:blank", browserContextId })
   const { sessionId } = await command("Target.attachToTarget", { targetId, flatten: true })
@@ -66,7 +69,7 @@ async function openTab(command, width, height) {
 
   await send("Emulation.setDeviceMetricsOverride", { width, height, deviceScaleFactor: 1, mobile: false })
   await send("Emulation.setTouchEmulationEnabled", { enabled: true })
-  await send("Page.navigate", { url: `http://127.0.0.1:${PORT}/` })
+  await send("Page.navigate", { url })
   await until(`!!document.querySelector(".invitation")`)
   await run(`new Promise(done => requestAnimationFrame(() => requestAnimationFrame(done)))`)
   return { send, run, until, close: () => command("Target.disposeBrowserContext", { browserContextId }) }
@@ -76,7 +79,8 @@ async function openTab(command, width, height) {
 export async function withChromium(steps) {
   const program = findChromium()
   if (!program) return writeFileSync(SKIP_FILE, "there's no Chromium")
-  const profile = mkdtempSync(join(tmpdir(), "skater-")), server = serve()
+  const profile = mkdtempSync(join(tmpdir(), "skater-")), server = await serve()
+  const url = `http://127.0.0.1:${server.address().port}/`
   const flags = ["--headless", "--no-sandbox", "--remote-debugging-pipe", `--user-data-dir=${profile}`]
   const chromium = spawn(program, flags, {
     stdio: ["ignore", "ignore", "ignore", "pipe", "pipe"],
@@ -86,7 +90,7 @@ export async function withChromium(steps) {
   const command = connect(chromium), exit = once(chromium, "exit")
   try {
     const stopped = exit.then(() => Promise.reject(Error("Chromium stopped")))
-    await Promise.race([steps((width, height) => openTab(command, width, height)), stopped])
+    await Promise.race([steps((width, height) => openTab(command, url, width, height)), stopped])
   } finally {
     server.close()
     command("Browser.close")
