@@ -1,7 +1,8 @@
 // The layout on a phone, upright and on its side.
 import test_tabs { BoundingBox, BrowserTab, css, role, wait }
 import ./gestures {
-  appears_finished, chosen_ice, current_title, has_groove, is_gold, open_phone, pixel_of, summary,
+  appears_finished, chosen_ice, current_title, draw_by_finger, has_groove, is_gold, open_phone,
+  summary,
 }
 import ./shapes { line }
 import ./vector { Vector }
@@ -48,24 +49,11 @@ test "the page fits a phone, with an empty list, a refusal or a long list" {
   expect tab.bounding_boxes(css("li button")).all(row => row.height >= 40.0)
 }
 
-fn slide_along(tab: BrowserTab, places: [Vector]) {
-  for i, place in places {
-    pixel = pixel_of(tab, place)
-    if i == 0 {
-      tab.finger_down(css("canvas"), pixel.x, pixel.y)
-    } else {
-      tab.finger_move(css("canvas"), pixel.x, pixel.y)
-    }
-  }
-
-  tab.finger_up()
-}
-
 test "a finger draws on a phone's rink without scrolling the page, and can tap a move" {
   set_time_limit(120s)
   tab = open_phone(320, 568)
   top = tab.bounding_box(css("canvas")).y
-  slide_along(tab, line([(-4.0, -6.0), (-4.0, 4.0), (4.0, 4.0)]))
+  draw_by_finger(tab, line([(-4.0, -6.0), (-4.0, 4.0), (4.0, 4.0)]))
   expect summary(tab).starts_with("18 m") and summary(tab).contains(" 1 turn ")
   wait(10s)
   expect tab.bounding_box(css("canvas")).y == top
@@ -109,20 +97,20 @@ test "a move that was tapped isn't lit in the next figure" {
   tab = open_phone(800, 900)
   skate_name(tab, "mum")
   tab.tap(css("li:nth-child(2) button"))
-  slide_along(tab, line([(-4.0, 4.0), (4.0, 4.0)]))
+  draw_by_finger(tab, line([(-4.0, 4.0), (4.0, 4.0)]))
   wait(10s)
   expect has_groove(tab, -3.0, 4.0) and not is_gold(tab, -3.0, 4.0)
 }
 
 fn swipe_twice(tab: BrowserTab) {
-  slide_along(tab, line([(0.0, -4.0), (0.0, -6.0)]))
-  slide_along(tab, line([(5.0, -6.0), (7.0, -6.0)]))
+  draw_by_finger(tab, line([(0.0, -4.0), (0.0, -6.0)]))
+  draw_by_finger(tab, line([(5.0, -6.0), (7.0, -6.0)]))
 }
 
 test "a signature that's lost to two stray swipes can be brought back" {
   set_time_limit(120s)
   tab = open_phone(390, 800)
-  slide_along(tab, line([(-4.0, -6.0), (-4.0, 4.0), (4.0, 4.0)]))
+  draw_by_finger(tab, line([(-4.0, -6.0), (-4.0, 4.0), (4.0, 4.0)]))
   (signed, rows) = (summary(tab), tab.texts(css("li")))
   swipe_twice(tab)
   expect summary(tab).starts_with("2 m") and not has_groove(tab, -1.0, 4.0)

@@ -1,5 +1,8 @@
 import test_tabs { css, wait }
-import ./gestures { drag_along, draw, is_gold, is_silver, open_rink, pixel_of, summary }
+import ./gestures {
+  drag_along, draw, draw_by_finger, emma, is_gold, is_silver, open_rink, pixel_of, slide_along,
+  summary, type_name,
+}
 import ./shapes { circle, humps, line }
 
 with test_tabs
@@ -74,4 +77,27 @@ test "a stroke that goes on and on is ended for the person" {
   expect tab.is_visible("That's 400 meters, which is all that she can skate in one go.")
   tab.pointer_up()
   expect summary(tab).contains(" 15 turns")
+}
+
+test "a stroke keeps its place on the ice if the window is resized while it's drawn" {
+  set_time_limit(120s)
+  tab = open_rink()
+  tab.resize(1_400, 850)
+  drag_along(tab, line([(-6.0, 0.0), (0.0, 0.0)]))
+  tab.resize(1_000, 700)
+  end = pixel_of(tab, Vector { x: 6.0 })
+  tab.point_at(css("canvas"), end.x, end.y)
+  tab.pointer_up()
+  expect summary(tab) == "12 m · 2 edges · 0 turns · 1 push"
+}
+
+test "a touch that the browser cancels makes no figure, and the next finger can draw" {
+  set_time_limit(120s)
+  tab = open_rink()
+  type_name(tab, "Emma")
+  slide_along(tab, line([(-6.0, 0.0), (6.0, 0.0)]))
+  tab.cancel_touch()
+  expect summary(tab) == emma and tab.count(css(".toast")) == 0 and tab.is_disabled("Earlier")
+  draw_by_finger(tab, line([(-5.0, 0.0), (5.0, 0.0)]))
+  expect summary(tab).starts_with("10 m")
 }

@@ -43,6 +43,23 @@ pub fn draw(tab: BrowserTab, places: [Vector]) {
   tab.pointer_up()
 }
 
+// This leaves the finger down.
+pub fn slide_along(tab: BrowserTab, places: [Vector]) {
+  for i, place in places {
+    pixel = pixel_of(tab, place)
+    if i == 0 {
+      tab.finger_down(css("canvas"), pixel.x, pixel.y)
+    } else {
+      tab.finger_move(css("canvas"), pixel.x, pixel.y)
+    }
+  }
+}
+
+pub fn draw_by_finger(tab: BrowserTab, places: [Vector]) {
+  slide_along(tab, places)
+  tab.finger_up()
+}
+
 pub fn draw_dash(tab: BrowserTab, meters: Int) {
   draw(tab, line([(-7.0, 0.0), (F64(meters) - 7.0, 0.0)]))
 }

@@ -111,6 +111,27 @@ test "if the storage is full, the page says so once, and works as it did" {
   expect meters_back(tab) == "2 83 76"
 }
 
+test "the notice that figures won't be kept comes back only after saving has worked again" {
+  set_time_limit(120s)
+  tab = open_rink()
+  tab.set_storage_full(true)
+  type_name(tab, "Emma")
+  expect tab.is_visible(unkept)
+  tab.click("OK")
+  type_name(tab, "Tom")
+  expect summary(tab) == tom and tab.count(css(".toast")) == 0
+
+  tab.set_storage_full(false)
+  type_name(tab, "Ben")
+  ben = summary(tab)
+  expect tab.count(css(".toast")) == 0
+  tab.set_storage_full(true)
+  type_name(tab, "Dorothy")
+  expect tab.is_visible(unkept)
+  tab.reload()
+  expect summaries_back(tab) == [ben, tom, emma]
+}
+
 test "a figure that couldn't be saved costs none that was" {
   set_time_limit(120s)
   tab = open_rink()

@@ -1,8 +1,8 @@
 import test_tabs { BrowserTab, css, open_blank_tab, wait }
 import ./figure
 import ./gestures {
-  appears_finished, colors_near, copy_link, draw, emma, emma_on_fresh, emma_on_pond, is_silver,
-  is_starting, open_rink, summaries_back, summary, tom, type_name,
+  appears_finished, colors_near, copy_link, draw, draw_dash, emma, emma_on_fresh, emma_on_pond,
+  is_silver, is_starting, open_rink, summaries_back, summary, tom, type_name,
 }
 import ./lettering
 import ./shapes { line }
@@ -122,6 +122,29 @@ test "a link to a figure that's kept shows its newest copy, which keeps its plac
   expect is_starting(other) and summaries_back(other) == [emma, tom, emma]
   other.reload()
   expect summaries_back(other) == [dorothy, emma, tom, emma]
+}
+
+test "a link that's opened with ten figures kept drops the oldest, without a notice" {
+  set_time_limit(120s)
+  tab = open_rink()
+  for meters in 2..=11 { draw_dash(tab, meters) }
+  tab.visit(link_to("Tom"))
+  expect summary(tab) == tom and tab.count(css(".toast")) == 0
+  tab.reload()
+  expect summary(tab) == tom
+  expect summaries_back(tab).map(text => text.cut(' ').0).join(" ") == "83 11 10 9 8 7 6 5 4 3"
+}
+
+test "an address with nothing after its # is no link, and changes nothing" {
+  set_time_limit(120s)
+  tab = open_rink()
+  type_name(tab, "Emma")
+  tab.visit("/#")
+  for _ in 0..2 {
+    expect summary(tab) == emma and tab.count(css(".toast")) == 0
+    expect tab.is_disabled("Earlier") and tab.is_disabled("Later")
+    tab.reload()
+  }
 }
 
 test "a link works even if the storage is full" {

@@ -1,5 +1,5 @@
 import test_tabs { BrowserTab, becomes_true, css, wait }
-import ./gestures { colors_near, drag_along, draw, is_silver, open_rink, summary }
+import ./gestures { colors_near, drag_along, draw, is_gold, is_silver, open_rink, summary }
 import ./shapes { circle, humps, line }
 import ./vector { Vector }
 
@@ -42,6 +42,21 @@ test "she can be paused, and sent round again once she has finished" {
   expect is_silver(tab, 3.0, 3.0)
   tab.click("Skate again")
   expect not is_silver(tab, -3.0, 3.0) and tab.is_visible("Pause")
+}
+
+// The first hump runs from (-6, 0) over (-3, 3), and after a second she's short of its top.
+test "the whole of the move that she's paused in is lit, until she skates on" {
+  set_time_limit(120s)
+  tab = open_rink()
+  draw(tab, humps())
+  wait(1s)
+  tab.click("Pause")
+  (behind, ahead, second_hump) = (humps()[3], humps()[24], humps()[45])
+  expect [behind, humps()[15], ahead].all(place => is_gold(tab, place.x, place.y))
+  expect not is_gold(tab, second_hump.x, second_hump.y)
+  tab.click("Skate on")
+  expect not [behind, ahead, second_hump].any(place => is_gold(tab, place.x, place.y))
+  expect is_silver(tab, behind.x, behind.y) and not is_silver(tab, ahead.x, ahead.y)
 }
 
 // A push would carry her 18 meters at 2 m/s or more.
