@@ -6,6 +6,7 @@ import ./copier { BrowserCopier, Copier }
 import ./drawing
 import ./figure_buttons { FigureButtons }
 import ./ice_choice { IceChoice }
+import ./keeping
 import ./link
 import ./move_list { MoveList }
 import ./name_form { NameForm }
@@ -16,7 +17,7 @@ import ./stage { Stage }
 // Nothing is forgotten unless the person has said yes, and then only what they were asked about.
 claim before shelf.erase(_) { dialog.confirm returned true }
 claim before shelf.erase(number) { figure_buttons.agreed_to_forget returned some(number) }
-claim never uses Storage.set except [shelf.save, shelf.erase]
+claim never uses Storage.set except [keeping.save, keeping.clear_leftovers, shelf.erase]
 
 with Copier = BrowserCopier {}
 
@@ -75,7 +76,7 @@ view PlayButton() {
 
 // A button that's `disabled` loses the focus, and a keyboard user their place.
 view StepButton(way: Way) {
-  <button aria-disabled={not show.kept.can_go(way)} on.click={show.bring_back(way)}>
+  <button aria-disabled={not keeping.kept.can_go(way)} on.click={show.bring_back(way)}>
     {way.label}
   </button>
 }

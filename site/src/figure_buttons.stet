@@ -4,6 +4,7 @@ import widgets/dialog
 import widgets/toasts
 import ./copier { Copier }
 import ./figure { Figure }
+import ./keeping
 import ./link
 import ./picture
 import ./show
@@ -53,7 +54,7 @@ pub view FigureButtons() {
 
 // Asks about the figure that's on the ice, and gives its number if the answer is yes.
 fn agreed_to_forget() -> Int? {
-  number = try show.kept.shown?.number
+  number = try keeping.kept.shown?.number
   is_sure = await dialog.confirm(
     "Forget this figure?",
     detail: "It can't be brought back.",

@@ -1,5 +1,5 @@
 // What the browser keeps. Each figure has its own key, so that no tab's save can undo another's.
-import ./album { Album, Entry }
+import ./album { Entry }
 import ./notation
 
 const prefix = "figure/"
@@ -7,30 +7,25 @@ const prefix = "figure/"
 // No clock gives a number of more digits than this, and one of more could overflow.
 const most_digits = 18
 
-// Takes in what's saved now. Returns false if some of it can't be read.
-pub fn load(edit kept: Album) -> Bool {
+// All the keys that were found at one moment, and the figures that could be read from them.
+pub type Reading { keys: List<Text>, pub readonly entries: List<Entry> }
+
+pub fn Reading.has_unreadable(self) -> Bool { @entries.size < @keys.size }
+
+pub fn read() -> Reading {
   texts = saved_texts()
-  entries = texts.filter_map(entry_in)
-  kept.take_in(entries)
-  entries.size == texts.size
+  Reading { keys: texts.map(((key, _)) => key), entries: texts.filter_map(entry_in) }
 }
 
-// Call `load` first, or a new ice could bring back a figure that another tab has forgotten.
-pub fn save(edit kept: Album) {
-  for entry in kept.entries {
-    if entry.is_saved() { continue }
+// Only the next reading shows whether this worked.
+pub fn write(entry: Entry) {
+  _ = Storage.set(:local, key_of(entry.number), notation.write(entry.stroke, entry.ice))
+}
 
-    // Reading it back shows whether this worked.
-    _ = Storage.set(:local, key_of(entry.number), notation.write(entry.stroke, entry.ice))
-  }
-
-  texts = saved_texts()
-  kept.take_in(texts.filter_map(entry_in))
-  if not kept.is_saved() { return }
-
-  // Whatever else was read has ten newer figures saved, or is no figure.
-  for (key, _) in texts {
-    if kept.entries.all(entry => key_of(entry.number) != key) { _ = Storage.set(:local, key, none) }
+// This leaves alone anything that another tab has saved since the reading.
+pub fn clear(reading: Reading, except: [Entry]) {
+  for key in reading.keys {
+    if except.all(entry => key_of(entry.number) != key) { _ = Storage.set(:local, key, none) }
   }
 }
 
