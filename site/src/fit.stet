@@ -5,6 +5,7 @@
 // at, and it's a search for a cheapest path. A chain pays for each arc, for each change of bend,
 // and for straying from the run.
 import ./arc { Arc }
+import ./repairs
 import ./runs { side_span, spacing }
 import ./vector { Vector, turn_between }
 
@@ -70,13 +71,13 @@ pub fn arcs_along(
   require drawn.size >= 2
   claim result.all(has_fair_length)
 
-  run = runs.without_spurs(drawn)
+  run = repairs.without_spurs(drawn)
   arcs = chain_along(run, starts_sharp, ends_sharp)
   if stays_beside(arcs, run) { return arcs }
 
   // A line that shuttles in step with the run's spacing gives a run that stands still. She has to
   // keep moving for as long as it does, which can take her right off the rink.
-  chain_along(runs.without_lingering(run), starts_sharp, ends_sharp)
+  chain_along(repairs.without_lingering(run), starts_sharp, ends_sharp)
 }
 
 fn stays_beside(arcs: [Arc], run: [Vector]) -> Bool {

@@ -1,5 +1,4 @@
 import math { tau }
-import random
 import ./shapes { circle, humps, line }
 
 test "a circle has no sharp point" { expect split(circle(each(0.5, 2.0, 8.0))).size == 1 }
@@ -24,19 +23,6 @@ test "a sharp point is found if it's half a meter from an end, or from the last 
   (back, near) = (Vector { x: -far }, Vector.toward(degrees.to_radians()) * 0.5)
   expect split([back, Vector {}, near]).size == 2 and split([near, Vector {}, back]).size == 2
   expect split([back, Vector {}, near, near + Vector { x: 3.0 }]).size == 3
-}
-
-// One pixel of the narrowest phone is 10 by 11.4 cm.
-test "a figure that was kept with a pause in it gains no point there" (seed: u16) {
-  var rng = random.new(seed)
-  pause = List.filled_by(rng.below(60), _ => Vector {
-    x: 0.1 * F64(rng.below(3) - 1),
-    y: 0.114 * F64(rng.below(3) - 1),
-  })
-
-  end = Vector.toward(tau * rng.float()) * 2.0
-  points = resampled([end * -1.0, Vector {}] + pause + [end])
-  expect sharp_points(points) == sharpest_points(points)
 }
 
 test "two humps meet at one sharp point" { expect split(humps()).size == 2 }
@@ -67,17 +53,4 @@ test "nor has a gentle zigzag, however close its corners are" {
   step = Vector.toward(degrees.to_radians() / 2.0) * length
   zigzag = List.filled_by(12, i => Vector { x: step.x * F64(i), y: step.y * F64(i % 2) })
   expect split(zigzag).size == 1
-}
-
-test "a spur at either end of a run is cut across, and the ends stay where they are" {
-  spurred = resampled(line([(0.0, 0.0), (-0.3, 0.0), (4.0, 0.0), (3.8, 0.0)]))
-  run = without_spurs(spurred)
-  expect run.first() == spurred.first() and run.last() == spurred.last()
-  expect spurred.any(point => point.x < -0.25) and run.all(point => point.x > -0.01)
-  expect spurred.any(point => point.x > 3.95) and run.all(point => point.x < 3.85)
-}
-
-test "a round run has no spur" {
-  round = split(circle(each(0.3, 0.5, 2.0)))[0]
-  expect without_spurs(round) == round
 }

@@ -1,7 +1,7 @@
 // Takes the pauses out of the pixels that a pointer has passed. On a phone one pixel is up to 11 cm
 // of ice, so a finger that rests there draws a knot of sharp points. Ignoring every small move
 // would blunt the real ones, so this changes a line only where it turns back on itself.
-import ./runs { sharp_angle }
+import ./sharp_points { sharp_angle }
 import ./vector { Vector, turn_between }
 
 // A resting finger stays this many pixels from its spot, across and down. A browser rounds its
