@@ -1,5 +1,6 @@
 // What a saved picture of a figure takes in.
 import ./body
+import ./bounds { Bounds }
 import ./camera { Camera }
 import ./figure { Figure }
 import ./motion
@@ -19,16 +20,10 @@ pub data Frame { eye: Camera, pixels_down: Height }
 
 pub fn around(shown: Figure) -> Frame {
   whole = Camera {}
-  spots = spots_in(shown, whole)
-  var low = spots[0], high = spots[0]
-  for spot in spots {
-    low = Vector { x: min(low.x, spot.x), y: min(low.y, spot.y) }
-    high = Vector { x: max(high.x, spot.x), y: max(high.y, spot.y) }
-  }
-
-  needed = high - low + Vector { x: margin, y: margin } * (2.0 * whole.scale())
+  seen = Bounds.around(spots_in(shown, whole))
+  needed = seen.extent() + Vector { x: margin, y: margin } * (2.0 * whole.scale())
   across = max(max(needed.x, needed.y), least_across * whole.scale())
-  corner = low.mix(high, 0.5) - Vector { x: across, y: needed.y } / 2.0
+  corner = seen.center() - Vector { x: across, y: needed.y } / 2.0
   pixels_down = (F64(pixels_across) * (needed.y / across)).ceil().to_int_clamped(1, pixels_across)
   Frame { eye: whole.closed_in(corner, across), pixels_down }
 }

@@ -1,6 +1,7 @@
 // Writes a name as one stroke, for someone who would rather type than draw.
 import unicode
 import ./alphabet
+import ./bounds { Bounds }
 import ./stroke { Stroke }
 import ./vector { Vector }
 
@@ -84,12 +85,7 @@ fn bezier(a: Vector, b: Vector, c: Vector, d: Vector, share: F64) -> Vector {
 
 fn fitted_to_rink(upright: [Vector]) -> List<Vector> {
   points = upright.map(point => Vector { x: point.x + slant * point.y, y: point.y })
-  var low = points[0], high = points[0]
-  for point in points {
-    low = Vector { x: min(low.x, point.x), y: min(low.y, point.y) }
-    high = Vector { x: max(high.x, point.x), y: max(high.y, point.y) }
-  }
-
-  scale = min(min(room.x / (high.x - low.x), room.y / (high.y - low.y)), largest_scale)
-  points.map(point => (point - low.mix(high, 0.5)) * scale)
+  written = Bounds.around(points)
+  scale = min(min(room.x / written.extent().x, room.y / written.extent().y), largest_scale)
+  points.map(point => (point - written.center()) * scale)
 }

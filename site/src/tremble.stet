@@ -1,6 +1,7 @@
 // Takes the pauses out of the pixels that a pointer has passed. On a phone one pixel is up to 11 cm
 // of ice, so a finger that rests there draws a knot of sharp points. Ignoring every small move
 // would blunt the real ones, so this changes a line only where it turns back on itself.
+import ./bounds { Bounds }
 import ./sharp_points { sharp_angle }
 import ./vector { Vector, turn_between }
 
@@ -54,11 +55,11 @@ fn pause_at(trail: [Vector], first: Int, earliest: Int) -> Pause {
 
 // How many of these pixels, from the first on, are within reach of one spot.
 fn resting_count(pixels: [Vector]) -> Int {
-  var low = pixels[0], high = pixels[0]
+  var covered = Bounds.at(pixels[0])
   for i, pixel in pixels {
-    low = Vector { x: min(low.x, pixel.x), y: min(low.y, pixel.y) }
-    high = Vector { x: max(high.x, pixel.x), y: max(high.y, pixel.y) }
-    if not are_within(low, high, 2.0 * reach) { return i }
+    covered.include(pixel)
+    extent = covered.extent()
+    if extent.x > 2.0 * reach or extent.y > 2.0 * reach { return i }
   }
 
   pixels.size
