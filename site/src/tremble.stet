@@ -15,9 +15,23 @@ const clearance = 3.2
 // A point that's sharper than this may come back over its own pixels, with no tremble at all.
 const retracing_angle = 90.0.to_radians()
 
-// These are positions in a trail. All of `start..end` is within reach of one spot, and `first` and
+// These are positions in `trail`. All of `start..end` is within reach of one spot, and `first` and
 // `last` are where it first and last turns back.
-data Pause { start: Int, first: Int, last: Int, end: Int }
+data Pause { trail: [Vector], start: Int, first: Int, last: Int, end: Int }
+
+fn Pause.resting(self) -> [Vector] { @trail[@start..@end] }
+fn Pause.arriving(self) -> [Vector] { @trail[@start..=@first] }
+fn Pause.shaking(self) -> [Vector] { @trail[@first..=@last] }
+fn Pause.leaving(self) -> [Vector] { @trail[@last..@end] }
+fn Pause.after(self) -> [Vector] { @trail[@end..] }
+
+// The pixels just before a pause, and just after it.
+data Ends { entry: Vector, exit: Vector }
+
+// The pixels that take the line most and least out of its way.
+fn Ends.outermost(self, pixels: [Vector]) -> Vector? { pixels.max_by(pixel => @detour(pixel)) }
+fn Ends.innermost(self, pixels: [Vector]) -> Vector? { pixels.min_by(pixel => @detour(pixel)) }
+fn Ends.detour(self, by: Vector) -> F64 { @entry.distance(by) + by.distance(@exit) }
 
 pub fn steadied(trail: [Vector]) -> List<Vector> {
   var steady = List<Vector>(), done = 0
@@ -25,7 +39,7 @@ pub fn steadied(trail: [Vector]) -> List<Vector> {
     if i < done or not turns_back(trail, i) { continue }
     pause = pause_at(trail, i, done)
     steady.extend(trail[done..pause.start])
-    steady.append(meant_by(pause, trail, steady))
+    steady.append(meant_by(pause, steady))
     done = pause.end
   }
 
@@ -50,7 +64,7 @@ fn pause_at(trail: [Vector], first: Int, earliest: Int) -> Pause {
   var last = min(end, trail.size - 1) - 1
   while not turns_back(trail, last) { last -= 1 }
   start = last + 1 - resting_count(trail[earliest..=last].reversed())
-  Pause { start, first, last, end }
+  Pause { trail, start, first, last, end }
 }
 
 // How many of these pixels, from the first on, are within reach of one spot.
@@ -66,30 +80,54 @@ fn resting_count(pixels: [Vector]) -> Int {
 }
 
 // The pixels that take a pause's place. `steady` is the line up to it.
-fn meant_by(pause: Pause, trail: [Vector], steady: [Vector]) -> List<Vector> {
-  Pause { start, first, last, end } = pause
-  (resting, shaking) = (trail[start..end], trail[first..=last])
-  middle = mean(shaking)
-  (some(entry), some(exit)) = (steady.last(), trail.get(end)) else return [middle]
-  from = steady.last_where(pixel => pixel.distance(middle) > clearance) else entry
-  to = trail[end..].first_where(pixel => pixel.distance(middle) > clearance) else exit
-  swing = turn_between((middle - from).angle(), (to - middle).angle()).abs()
-
-  // If the finger keeps coming back to a pixel that it arrived by, a cut there leaves no trace.
-  outward = if swing >= sharp_angle { 1.0 } else { -1.0 }
-  homes = trail[start..=first].filter(
-    pixel => shaking.all(other => are_within(pixel, other, reach)) and visits(pixel, resting) > 1
-  )
-  home = homes.min_by(pixel => (-visits(pixel, resting), -outward * detour(entry, pixel, exit)))
+fn meant_by(pause: Pause, steady: [Vector]) -> List<Vector> {
+  // At an end of the line, a pause leaves only its middle.
+  (some(entry), some(exit)) = (steady.last(), pause.after().first())
+    else return [mean(pause.shaking())]
+  ends = Ends { entry, exit }
+  swing = swing_across(pause, steady, ends)
+  homes = pause.homes()
 
   // A sharp point keeps its tip and nothing else, since a flat one would pass for a round bend.
-  if swing >= (if home is none { sharp_angle } else { retracing_angle }) {
-    return [resting.min_by(pixel => -detour(entry, pixel, exit)) else panic("the pause is empty")]
+  if keeps_only_tip(swing, not homes.is_empty()) {
+    return [ends.outermost(pause.resting()) else panic("the pause is empty")]
   }
 
-  spot = home else mean(trail[max(first - 1, start)..min(last + 2, end)])
-  way_out = approach(exit, trail[last..end].reversed(), spot).reversed()
-  approach(entry, trail[start..=first], spot) + [spot] + way_out
+  // Otherwise the line goes through one spot, which neither blunts a corner nor kinks a curve.
+  home = if swing >= sharp_angle { ends.outermost(homes) } else { ends.innermost(homes) }
+  path_through(pause, home else pause.mean_spot(), ends)
+}
+
+// How many radians the line swings by, between the pixels that are clear of the pause on each side.
+fn swing_across(pause: Pause, steady: [Vector], ends: Ends) -> F64 {
+  middle = mean(pause.shaking())
+  from = steady.last_where(pixel => pixel.distance(middle) > clearance) else ends.entry
+  to = pause.after().first_where(pixel => pixel.distance(middle) > clearance) else ends.exit
+  turn_between((middle - from).angle(), (to - middle).angle()).abs()
+}
+
+// A cut at a home leaves a corner as it was drawn, so that's better than a bare tip. But a point
+// that's sharp enough to come back over its own pixels can seem to have a home where it has none.
+fn keeps_only_tip(swing: F64, has_home: Bool) -> Bool {
+  if has_home { swing >= retracing_angle } else { swing >= sharp_angle }
+}
+
+// A home is a pixel that the finger arrived by and keeps coming back to, so a cut there leaves no
+// trace. These are the ones that it comes back to most.
+fn Pause.homes(self) -> List<Vector> {
+  central = @arriving().filter(pixel => @shaking().all(other => are_within(pixel, other, reach)))
+  visited = central.map(pixel => (pixel, @resting().count(other => other == pixel)))
+  most = visited.map(((_, visits)) => visits).max() else 0
+  visited.filter_map(((pixel, visits)) => if visits == most and visits > 1 { pixel } else { none })
+}
+
+// This stands in for a home. It takes in a pixel on each side of the shaking.
+fn Pause.mean_spot(self) -> Vector { mean(@trail[max(@first - 1, @start)..min(@last + 2, @end)]) }
+
+// The pause's own pixels that lead straight to `spot`, and those that lead straight on from it.
+fn path_through(pause: Pause, spot: Vector, ends: Ends) -> List<Vector> {
+  way_out = approach(ends.exit, pause.leaving().reversed(), spot).reversed()
+  approach(ends.entry, pause.arriving(), spot) + [spot] + way_out
 }
 
 // The first of `pixels`, for as long as they lead from `from` straight on toward `spot`.
@@ -107,10 +145,6 @@ fn approach(from: Vector, pixels: [Vector], spot: Vector) -> List<Vector> {
 fn are_within(one: Vector, other: Vector, pixels: F64) -> Bool {
   (one.x - other.x).abs() <= pixels and (one.y - other.y).abs() <= pixels
 }
-
-fn visits(pixel: Vector, pixels: [Vector]) -> Int { pixels.count(other => other == pixel) }
-
-fn detour(from: Vector, by: Vector, to: Vector) -> F64 { from.distance(by) + by.distance(to) }
 
 fn mean(pixels: [Vector]) -> Vector {
   Vector { x: pixels.sum(pixel => pixel.x), y: pixels.sum(pixel => pixel.y) } / F64(pixels.size)
