@@ -1,15 +1,10 @@
 // The closing coast, in which she does without a push.
 import ./course { Leg }
-import ./figure { Figure, compose }
-import ./lettering
+import ./figure { Figure }
+import ./figure_helpers { skated, written }
 import ./routine { Routine }
 import ./shapes { jerks, line, scribble }
 import ./speed { Ice }
-import ./stroke { Stroke }
-
-fn skated(drawn: Stroke) -> Figure { compose(drawn, :worn) else panic("it's too short") }
-
-fn written(name: Str) -> Figure { skated(lettering.write(name)) }
 
 fn meters_after_last_push(shown: Figure) -> F64 {
   shown.track.length - shown.track.pushes[shown.track.pushes.size - 1]
@@ -38,12 +33,12 @@ test "a push that's more than 2.5 m from the end stays" {
 }
 
 test "a push stays if a turn comes after it" {
-  hook = skated(Stroke.through(line([(-9.0, 0.0), (8.0, 0.0), (8.0, 1.0)])))
+  hook = skated(line([(-9.0, 0.0), (8.0, 0.0), (8.0, 1.0)]))
   expect hook.summary().ends_with("1 turn · 2 pushes") and meters_after_last_push(hook) <= 2.5
 }
 
 test "the shortest figures still begin with a push" {
-  dash = skated(Stroke.through(line([(0.0, 0.0), (2.0, 0.0)])))
+  dash = skated(line([(0.0, 0.0), (2.0, 0.0)]))
   expect dash.summary() == "2 m · 1 edge · 0 turns · 1 push"
   expect dash.detail(dash.marks[0]) == "from rest"
 }

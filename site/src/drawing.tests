@@ -3,7 +3,7 @@ import ./gestures {
   drag_along, draw, draw_by_finger, emma, is_gold, is_silver, open_rink, pixel_of, slide_along,
   summary, type_name,
 }
-import ./shapes { circle, humps, line }
+import ./shapes { circle, crossings, humps, line }
 
 with test_tabs
 
@@ -69,11 +69,7 @@ test "a second finger neither draws nor ends the first one's stroke" {
 
 test "a stroke that goes on and on is ended for the person" {
   tab = open_rink()
-  drag_along(tab, List.filled_by(20, i => Vector {
-    x: if i % 2 == 0 { -13.0 } else { 13.0 },
-    y: F64(i) / 3.0,
-  }))
-
+  drag_along(tab, crossings(20, rise: 1.0 / 3.0))
   expect tab.is_visible("That's 400 meters, which is all that she can skate in one go.")
   tab.pointer_up()
   expect summary(tab).contains(" 15 turns")

@@ -1,16 +1,15 @@
+import ./figure_helpers { figure_of, skated }
 import ./lettering
 import ./motion
 import ./shapes { along_the_boards, circle, humps, jumping, line, scribble }
 import ./rink
-
-fn figure_of(drawn: Stroke, ice: Ice) -> Figure { compose(drawn, ice) else panic("it's too short") }
 
 test "a tap is no figure" {
   expect compose(Stroke.through(line([(0.0, 0.0), (1.0, 0.0)])), :worn) is none
 }
 
 test "two humps are summed up and described" {
-  figure = figure_of(Stroke.through(humps()), :fresh)
+  figure = skated(humps(), ice: :fresh)
   expect figure.summary() == "19 m · 2 edges · 1 turn · 1 push"
   expect figure.marks.map(mark => figure.detail(mark))
     == ["from rest", "9.4 m, clockwise", "on the right foot", "9.4 m, clockwise"]
@@ -18,7 +17,7 @@ test "two humps are summed up and described" {
 
 test "slower ice takes more pushes round the same circle" {
   (ice, pushes) = each((Ice.fresh, 1), (Ice.worn, 2), (Ice.pond, 4))
-  expect figure_of(Stroke.through(circle(5.0)), ice).track.pushes.size == pushes
+  expect skated(circle(5.0), ice: ice).track.pushes.size == pushes
 }
 
 // The marks come one after another, their grooves are the whole course with nothing twice, and the
@@ -52,7 +51,7 @@ fn expect_faithful(figure: Figure) {
 }
 
 test "the tracing is the listed moves, in order, and stays on the ice" (seed: u16, ice: Ice) {
-  expect_faithful(figure_of(scribble(seed), ice))
+  expect_faithful(figure_of(scribble(seed), ice: ice))
 }
 
 test "so is that of a pointer that jumps about, near or far" (jumps: [(i8, i8); 12]) {
@@ -66,7 +65,7 @@ test "so is that of a pointer that jumps about, near or far" (jumps: [(i8, i8); 
 
 test "a twitch that comes back to where it began still gives each move its own moment" {
   twitch = [(0.4, 0.0), (0.0, 0.0), (0.4, 0.0), (0.0, 0.2), (0.2, 0.0), (0.0, 0.0)]
-  expect_faithful(figure_of(Stroke.through(line(twitch)), :worn))
+  expect_faithful(skated(line(twitch)))
 }
 
 // Her grooves, and each turn's title and marks.
@@ -77,9 +76,9 @@ fn line_of(figure: Figure) -> (List<tracing.Cut>, List<(Text, List<tracing.Cut>)
 }
 
 fn expect_one_line(drawn: Stroke) {
-  on_worn = line_of(figure_of(drawn, :worn))
+  on_worn = line_of(figure_of(drawn))
   for ice in [Ice.fresh, Ice.pond] {
-    figure = figure_of(drawn, ice)
+    figure = figure_of(drawn, ice: ice)
     expect line_of(figure) == on_worn
     expect_faithful(figure)
   }

@@ -5,6 +5,7 @@ import ./gestures {
 }
 import ./lettering
 import ./notation
+import ./shapes { crossings }
 import ./stroke { Stroke }
 import ./vector { Vector }
 
@@ -197,7 +198,7 @@ test "so does one that's ended at 400 meters" {
   set_time_limit(120s)
   tab = open_rink()
   type_name(tab, "Emma")
-  drag_along(tab, List.filled_by(16, i => Vector { x: if i % 2 == 0 { 13.0 } else { -13.0 } }))
+  drag_along(tab, crossings(16, from: 13.0))
   tab.press_in("Forget", "enter")
 
   // It has gone 390 meters, and the dialog is over the middle of the rink.

@@ -1,13 +1,15 @@
-import ./figure
-
-fn turns_in(name: Str) -> Int? { figure.compose(write(name), :worn)?.track.pivots.size }
+import ./figure_helpers { turn_count }
 
 test "every letter can be skated" {
-  for letter in "abcdefghijklmnopqrstuvwxyz".chars { expect turns_in("{letter}") is not none }
+  for letter in "abcdefghijklmnopqrstuvwxyz".chars {
+    expect turn_count(write("{letter}")) is not none
+  }
 }
 
 test "loops take no turns, and each point of a letter takes one" {
-  expect turns_in("elle") == 0 and turns_in("Lili") == 2 and turns_in("mum") == 6
+  expect turn_count(write("elle")) == 0
+    and turn_count(write("Lili")) == 2
+    and turn_count(write("mum")) == 6
 }
 
 test "the widest name fits the rink" {

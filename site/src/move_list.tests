@@ -1,7 +1,6 @@
 import test_tabs { BrowserTab, becomes_true, css, wait }
-import ./figure
+import ./figure_helpers { written }
 import ./gestures { current_title, draw, is_gold, is_silver, open_rink }
-import ./lettering
 import ./shapes { humps, line }
 
 with test_tabs
@@ -22,7 +21,7 @@ test "the moves are listed and numbered" {
 }
 
 test "a long list has every one of the figure's moves, in order" {
-  shown = figure.compose(lettering.write("Michelle"), :worn) else panic("it's too short")
+  shown = written("Michelle")
   tab = open_rink()
   tab.type("A name to skate", "Michelle")
   tab.press("enter")

@@ -1,3 +1,4 @@
+import ./figure_helpers { figure_of }
 import ./lettering
 import ./motion
 import ./shapes { along_the_boards, jumping, line, scribble }
@@ -95,7 +96,7 @@ test "an ice that there isn't is refused" {
 
 fn expect_skated(text: Str) {
   (drawn, ice) = read(text) else return
-  shown = figure.compose(drawn, ice) else panic("it's too short")
+  shown = figure_of(drawn, ice: ice)
   for mark in shown.marks {
     expect motion.pose_at(shown.track, mark.start).edge == mark.move.edge
   }

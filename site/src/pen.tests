@@ -4,28 +4,29 @@ import random { Rng }
 import ./arc { Arc }
 import ./edge { Side }
 import ./figure
+import ./figure_helpers { turn_count }
+import ./shapes { Screen }
 
 // A hand on some screen, which reports a point every `step` meters.
-data Hand { width: F64, step: F64, has_whole_pixels: Bool }
+data Hand { screen: Screen, step: F64 }
 
 // Half of them are on a phone.
 fn any_hand(edit rng: Rng) -> Hand {
   width = 320.0 + F64(rng.below(if rng.chance(0.5) { 80 } else { 1_200 }))
-  Hand { width, step: 0.02 * 25.0.pow(rng.float()), has_whole_pixels: rng.chance(0.5) }
-}
-
-fn Hand.pixel_at(self, place: Vector) -> Vector {
-  pixel = Camera {}.project(place) * (@width / camera.width)
-  if @has_whole_pixels { Vector { x: pixel.x.round(), y: pixel.y.round() } } else { pixel }
+  step = 0.02 * 25.0.pow(rng.float())
+  Hand { screen: Screen { width, has_whole_pixels: rng.chance(0.5) }, step }
 }
 
 fn Hand.pixels_along(self, curve: Arc) -> List<Vector> {
   steps = (curve.length / @step).to_int_clamped(1)
-  List.filled_by(steps + 1, i => @pixel_at(curve.point_at(curve.length * F64(i) / F64(steps))))
+  List.filled_by(
+    steps + 1,
+    i => @screen.pixel_at(curve.point_at(curve.length * F64(i) / F64(steps))),
+  )
 }
 
 fn Hand.draw(self, pixels: [Vector]) -> Stroke {
-  var nib = Pen(@width)
+  var nib = Pen(@screen.width)
   for pixel in pixels { nib.move_to(pixel) }
   nib.stroke()
 }
@@ -64,21 +65,19 @@ fn paused_line(seed: u16, degrees: F64) -> Stroke {
   hand.draw(pauses[0] + before + pauses[1] + after[1..] + pauses[2])
 }
 
-fn turns_in(drawn: Stroke) -> Int? { figure.compose(drawn, :worn)?.track.pivots.size }
-
 test "no pause makes a turn in a smooth line" (seed: u16) {
   set_time_limit(120s)
-  expect turns_in(paused_line(seed, 0.0)) == 0
+  expect turn_count(paused_line(seed, 0.0)) == 0
 }
 
 test "nor adds one to a sharp point, nor takes its own away" (seed: u16) {
   set_time_limit(120s)
-  expect turns_in(paused_line(seed, each(135.0, 150.0, 180.0))) == 1
+  expect turn_count(paused_line(seed, each(135.0, 150.0, 180.0))) == 1
 }
 
 test "a pause of any length uses up none of the 400 meters" {
   set_time_limit(120s)
-  hand = Hand { width: 320.0, step: 0.1, has_whole_pixels: true }
+  hand = Hand { screen: Screen { width: 320.0 }, step: 0.1 }
   (start, spot, end) =
     (Vector { x: 100.0, y: 99.0 }, Vector { x: 160.0, y: 99.0 }, Vector { x: 220.0, y: 99.0 })
   pause = List.filled_by(20_001, i => spot + Vector { x: F64(i % 2) })
@@ -98,7 +97,8 @@ test "a line that never turns back is left just as it was drawn" (seed: u16) {
   (heading, radius) = (tau / 4.0 * F64(rng.below(4)), arc.Radius(0.5 + 7.5 * rng.float()))
   quarter = Arc { start: Vector {}, heading, bend: :left, radius, length: radius * tau / 4.0 }
   pixels = hand.pixels_along(quarter)
-  expect hand.draw(pixels) == Stroke.through(pixels.map(pixel => Pen(hand.width).place_of(pixel)))
+  expect hand.draw(pixels)
+    == Stroke.through(pixels.map(pixel => Pen(hand.screen.width).place_of(pixel)))
 }
 
 test "a line that pauses at every corner is ended at 400 meters, and no sooner" {
@@ -111,7 +111,7 @@ test "a line that pauses at every corner is ended at 400 meters, and no sooner" 
   }
 
   // Each crossing takes 26 meters.
-  expect corners == 17 and nib.stroke() == nib.draft and turns_in(nib.stroke()) == 15
+  expect corners == 17 and nib.stroke() == nib.draft and turn_count(nib.stroke()) == 15
 }
 
 // On a phone, whole pixels or a pause can leave its tip flat, which the fit takes for a round bend.
@@ -120,17 +120,18 @@ fn turns_in_v(hand: Hand, pause: [Vector]) -> Int? {
   sides = [-3.0, 3.0].map(
     x => List.filled_by(
       steps,
-      i => hand.pixel_at(tip.mix(Vector { x, y: 3.0 }, F64(i + 1) / F64(steps))),
+      i => hand.screen.pixel_at(tip.mix(Vector { x, y: 3.0 }, F64(i + 1) / F64(steps))),
     )
   )
-  at_tip = ([Vector {}] + pause).map(offset => hand.pixel_at(tip) + offset)
-  turns_in(hand.draw(sides[0].reversed() + at_tip + sides[1]))
+  at_tip = ([Vector {}] + pause).map(offset => hand.screen.pixel_at(tip) + offset)
+  turn_count(hand.draw(sides[0].reversed() + at_tip + sides[1]))
 }
 
 test "a V keeps its turn on a phone, with a pause at its tip or without" {
   set_time_limit(120s)
   step = each(0.02, 0.04, 0.05, 0.1, 0.25, 1.0, 7.0)
-  hand = Hand { width: F64(each(320..=390)), step, has_whole_pixels: each(true, false) }
+  screen = Screen { width: F64(each(320..=390)), has_whole_pixels: each(true, false) }
+  hand = Hand { screen, step }
   expect turns_in_v(hand, []) == 1
   for offset in [Vector { x: 1.0 }, Vector { y: 1.0 }, Vector { y: -1.0 }] {
     for other in [Vector {}, offset * -1.0] {

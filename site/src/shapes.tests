@@ -1,6 +1,7 @@
 // Lines that several files' tests draw.
 import math { pi, tau }
 import random
+import ./camera { Camera }
 import ./stroke { Stroke }
 import ./vector { Vector }
 
@@ -22,6 +23,12 @@ pub fn humps(radius: F64 = 3.0) -> List<Vector> {
 // Its 39 points are less than a meter apart.
 pub fn tight_zigzag() -> List<Vector> {
   List.filled_by(41, i => Vector { x: -6.0 + 0.3 * F64(i), y: 0.75 * F64(i % 2) })
+}
+
+// It goes back and forth across the rink, beginning at `from`, and each point is `rise` meters
+// above the last. A level crossing takes 26 meters, so the 17th point fills a stroke.
+pub fn crossings(points: Int, from: F64 = -13.0, rise: F64 = 0.0) -> List<Vector> {
+  List.filled_by(points, i => Vector { x: if i % 2 == 0 { from } else { -from }, y: rise * F64(i) })
 }
 
 // A shaky, wandering line with loops and sharp points, which may run into the boards.
@@ -71,4 +78,19 @@ pub fn along_the_boards(seed: u16) -> Stroke {
   }
 
   stroke
+}
+
+// The rink is `width` pixels wide on it. Some screens report only whole pixels.
+pub data Screen { width: F64, has_whole_pixels: Bool = true }
+
+pub fn Screen.pixel_at(self, place: Vector) -> Vector {
+  pixel = Camera {}.project(place) * (@width / camera.width)
+  if @has_whole_pixels { Vector { x: pixel.x.round(), y: pixel.y.round() } } else { pixel }
+}
+
+// Where a line lands on the ice, if each of its points is reported as a whole pixel.
+pub fn to_pixels(line: [Vector], width: F64) -> List<Vector> {
+  line.map(
+    place => Camera {}.place_under(Screen { width }.pixel_at(place) / (width / camera.width))
+  )
 }

@@ -1,4 +1,4 @@
-import ./shapes { along_the_boards, jumping, scribble }
+import ./shapes { along_the_boards, crossings, jumping, scribble }
 
 test "a stroke ignores a tremble, and stops short of the boards" {
   stroke = Stroke.through([Vector {}, Vector { y: 0.02 }, Vector { x: 40.0 }])
@@ -12,8 +12,7 @@ test "a full stroke takes no more points" {
 }
 
 test "a last step that would pass 400 meters is cut short" {
-  stroke =
-    Stroke.through(List.filled_by(20, i => Vector { x: if i % 2 == 0 { -13.0 } else { 13.0 } }))
+  stroke = Stroke.through(crossings(20))
   expect stroke.length == 400.0 and stroke.points.size == 17
   expect stroke.points[16].distance(Vector { x: 3.0 }) < 0.02
 }
@@ -37,11 +36,11 @@ test "a stroke is retraced exactly from its spots" (seed: u16, jumps: List<(i8, 
 
 test "so is one whose last step was cut to almost nothing, or rounded past the limit" {
   // Fifteen crossings take 390 meters, and the next step leaves up to 10 cm.
-  crossings = List.filled_by(16, i => Vector { x: if i % 2 == 0 { -13.0 } else { 13.0 } })
   for left in 0..=10 {
     for degrees in 0..360 by 5 {
       bend = Vector { x: 3.0 + F64(left) / 100.0, y: 0.01 }
-      drawn = Stroke.through(crossings + [bend, bend + Vector.toward(F64(degrees).to_radians())])
+      drawn =
+        Stroke.through(crossings(16) + [bend, bend + Vector.toward(F64(degrees).to_radians())])
       expect drawn.is_full()
       expect_retraced(drawn)
     }

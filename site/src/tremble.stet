@@ -82,8 +82,8 @@ fn resting_count(pixels: [Vector]) -> Int {
 // The pixels that take a pause's place. `steady` is the line up to it.
 fn meant_by(pause: Pause, steady: [Vector]) -> List<Vector> {
   // At an end of the line, a pause leaves only its middle.
-  (some(entry), some(exit)) = (steady.last(), pause.after().first())
-    else return [mean(pause.shaking())]
+  (some(entry), some(exit)) =
+    (steady.last(), pause.after().first()) else return [mean(pause.shaking())]
   ends = Ends { entry, exit }
   swing = swing_across(pause, steady, ends)
   homes = pause.homes()

@@ -2,28 +2,14 @@
 import math { tau }
 import random
 import ./arc { Arc }
-import ./camera { Camera }
 import ./edge { Side }
 import ./figure { Figure, compose }
-import ./lettering
+import ./figure_helpers { skated, titles, turns, written }
 import ./motion
-import ./shapes { humps, jerks, jumping, scribble, tight_zigzag }
+import ./shapes { humps, jerks, jumping, scribble, tight_zigzag, to_pixels }
 import ./speed { Ice }
-import ./stroke { Stroke }
 import ./track { Track }
 import ./vector { Vector }
-
-fn skated(line: [Vector], ice: Ice = :worn) -> Figure {
-  compose(Stroke.through(line), ice) else panic("it's too short")
-}
-
-fn written(name: Str) -> Figure { skated(lettering.write(name).points) }
-
-fn titles(shown: Figure) -> List<Text> { shown.marks.map(mark => mark.move.title()) }
-
-fn turns(shown: Figure) -> List<Text> {
-  shown.marks.filter(mark => mark.move.action is :turn(_)).map(mark => mark.move.title())
-}
 
 fn expect_exit_edges(shown: Figure) {
   for i, mark in shown.marks {
@@ -237,15 +223,6 @@ test "even where the line curls up just before the point" {
 fn is_one_three_turn(line: [Vector]) -> Bool { turns(skated(line)) == ["Three turn to backward"] }
 
 fn mirrored(line: [Vector]) -> List<Vector> { line.map(point => Vector { ..point, x: -point.x }) }
-
-// Where a pointer lands that can only report whole pixels, on a rink that's `width` of them wide.
-fn to_pixels(line: [Vector], width: F64) -> List<Vector> {
-  scale = width / camera.width
-  line.map(point => {
-    spot = Camera {}.project(point) * scale
-    Camera {}.place_under(Vector { x: spot.x.round(), y: spot.y.round() } / scale)
-  })
-}
 
 test "the points of an m are three turns" {
   pair: List<Text> = ["Three turn to backward", "Three turn to forward"]
