@@ -1,8 +1,8 @@
 // The layout on a phone, upright and on its side.
 import test_tabs { BoundingBox, BrowserTab, css, role, wait }
 import ./gestures {
-  appears_finished, chosen_ice, current_title, draw_by_finger, has_groove, is_gold, open_phone,
-  summary,
+  appears_finished, chosen_ice, current_title, draw_by_finger, has_groove, is_gold, is_row_in_sight,
+  open_phone, scrolled, summary,
 }
 import ./shapes { line }
 import ./vector { Vector }
@@ -68,9 +68,7 @@ test "on a phone the list keeps up with her, and the rink stays where it is" {
   skate_name(tab, "mum")
   top = tab.bounding_box(css("canvas")).y
   wait(20s)
-  (list, row) = (tab.bounding_box(css("ol")), tab.bounding_box(css("[aria-current]")))
-  expect tab.bounding_box(css("li:first-child")).y < list.y
-  expect list.y <= row.y and row.y + row.height <= list.y + list.height
+  expect scrolled(tab) > 0.0 and is_row_in_sight(tab, "[aria-current]", slack: 0.0)
   expect tab.bounding_box(css("canvas")).y == top
 }
 
@@ -80,14 +78,14 @@ test "on a phone a long list can be swiped back to its first move" {
   skate_name(tab, "mum")
   wait(40s)
   tab.tap("Pause")
-  expect tab.bounding_box(css("li:first-child")).y < tab.bounding_box(css("ol")).y - 250.0
+  expect scrolled(tab) > 250.0
   for _ in 0..5 {
     tab.finger_down(css("ol"), 100.0, 20.0)
     tab.finger_move(css("ol"), 100.0, 220.0)
     tab.finger_up()
   }
 
-  expect tab.bounding_box(css("li:first-child")).y >= tab.bounding_box(css("ol")).y
+  expect scrolled(tab) <= 0.0
   tab.tap(css("li:first-child button"))
   expect current_title(tab).starts_with("Push") and tab.count(css("li:not(.ahead)")) == 1
 }

@@ -1,7 +1,5 @@
 import test_tabs { css, role, wait }
-import ./gestures { emma, open_rink, type_name }
-import ./lettering
-import ./notation
+import ./gestures { emma, link_to, open_rink, type_name }
 
 type RefusingCopier {}
 
@@ -15,7 +13,7 @@ test "if the browser won't copy, the text is shown" with test_tabs, Copier = Ref
   type_name(tab, "Emma")
   tab.press_in("Copy link", "enter")
   expect tab.is_focused(css("textarea")) and not tab.is_visible("Link copied.")
-  expect tab.value(css("textarea")).ends_with("/#{notation.write(lettering.write("Emma"), :worn)}")
+  expect tab.value(css("textarea")).ends_with(link_to("Emma"))
   tab.press("escape")
   expect not tab.is_visible(role(:dialog))
     and tab.is_focused("Copy link")

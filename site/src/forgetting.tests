@@ -1,12 +1,9 @@
 import test_tabs { BrowserTab, role, wait }
 import ./gestures {
-  appears_finished, chosen_ice, copy_link, drag_along, draw_dash, emma, forget, open_rink,
-  summaries_back, summary, tom, type_name,
+  appears_finished, copy_link, dash_text, drag_along, draw_dash, emma, forget, kept_figures,
+  link_to, open_rink, summaries_back, summary, tom, type_name, unkept,
 }
-import ./lettering
-import ./notation
 import ./shapes { crossings }
-import ./stroke { Stroke }
 import ./vector { Vector }
 
 with test_tabs
@@ -83,7 +80,7 @@ test "a link that's pasted in while it asks isn't forgotten in the figure's plac
   tab = open_rink()
   type_name(tab, "Emma")
   tab.click("Forget")
-  tab.visit("/#{notation.write(lettering.write("Tom"), :worn)}")
+  tab.visit(link_to("Tom"))
   wait(1s)
   expect not tab.is_visible(role(:dialog)) and summaries_back(tab) == [tom, emma]
 }
@@ -115,22 +112,11 @@ test "forgetting a figure to make room saves the one that's waiting" {
   type_name(tab, "Emma")
   fill_storage(tab)
   type_name(tab, "Tom")
-  expect tab.is_visible("This browser won't save, so figures won't be kept.")
+  expect tab.is_visible(unkept)
   tab.click("Earlier")
   forget(tab)
   tab.reload()
   expect summary(tab) == tom and tab.is_disabled("Earlier")
-}
-
-// Each figure that a tab can step back through, as its length and its ice, the oldest first.
-fn figures_in(tab: BrowserTab) -> List<Text> {
-  while tab.is_enabled("Later") { tab.click("Later") }
-  var found = List<Text>()
-  loop {
-    found.insert(0, "{summary(tab).cut(' ').0} {chosen_ice(tab)}")
-    if tab.is_disabled("Earlier") { return found }
-    tab.click("Earlier")
-  }
 }
 
 test "whatever is waiting is saved once any tab forgets a figure, and no other is lost" {
@@ -140,43 +126,42 @@ test "whatever is waiting is saved once any tab forgets a figure, and no other i
   tab = open_rink()
   var expected = List<Text>()
   for meters in 2..2 + dashes {
-    dash = Stroke.through([Vector {}, Vector { x: F64(meters) }])
-    tab.store(:local, "figure/{meters}", notation.write(dash, :worn))
-    expected.push("{meters} Worn")
+    tab.store(:local, "figure/{meters}", dash_text(F64(meters)))
+    expected.push("{meters}")
   }
 
   type_name(tab, "Emma")
   fill_storage(tab)
-  before = figures_in(open_rink())
+  before = kept_figures(open_rink())
   tab.click("Earlier")
   if has_choice {
     tab.click("Pond")
-    expected[dashes - 1] = "{dashes + 1} Pond"
+    expected[dashes - 1] = "{dashes + 1} on Pond"
   }
 
   if has_figure {
     draw_dash(tab, 14)
-    expected.push("14 {chosen_ice(tab)}")
+    expected.push(if has_choice { "14 on Pond" } else { "14" })
   }
 
-  expect figures_in(open_rink()) == before
+  expect kept_figures(open_rink()) == before
   tab.click(if has_figure { "Earlier" } else { "Later" })
   forgetter = if is_other_tab { open_rink() } else { tab }
   expect summary(forgetter) == emma
   forget(forgetter)
-  expect figures_in(open_rink()) == expected
+  expect kept_figures(open_rink()) == expected.reversed().join(", ")
 }
 
 test "forgetting a figure that's waiting doesn't first drop the oldest to save it" {
   set_time_limit(120s)
   tab = open_rink()
   for meters in 2..=11 { draw_dash(tab, meters) }
-  before = figures_in(open_rink())
+  before = kept_figures(open_rink())
   tab.set_storage_full(true)
   type_name(tab, "Tom")
   tab.set_storage_full(false)
   forget(tab)
-  expect figures_in(open_rink()) == before
+  expect kept_figures(open_rink()) == before
 }
 
 test "a stroke that's finished while it asks withdraws the question, and nothing is erased" {
@@ -187,11 +172,11 @@ test "a stroke that's finished while it asks withdraws the question, and nothing
   tab.press_in("Forget", "enter")
   expect tab.is_visible("Forget this figure?")
   tab.pointer_up()
-  expect not tab.is_visible(role(:dialog)) and figures_in(tab) == ["76 Worn", "10 Worn"]
+  expect not tab.is_visible(role(:dialog)) and kept_figures(tab) == "10, 76"
   tab.reload()
-  expect figures_in(tab) == ["76 Worn", "10 Worn"]
+  expect kept_figures(tab) == "10, 76"
   forget(tab)
-  expect figures_in(open_rink()) == ["10 Worn"]
+  expect kept_figures(open_rink()) == "10"
 }
 
 test "so does one that's ended at 400 meters" {
@@ -205,7 +190,7 @@ test "so does one that's ended at 400 meters" {
   tab.point_at(role(:dialog), 200.0, 20.0)
   expect not tab.is_visible(role(:dialog))
   tab.pointer_up()
-  expect figures_in(open_rink()).size == 2
+  expect kept_figures(open_rink()).split(',').list().size == 2
 }
 
 test "the question stands while its figure stays on the ice" {

@@ -1,12 +1,18 @@
 // What the page's tests do to the rink, and read back from it.
 import test_tabs { BrowserTab, TestColor, css, open_blank_tab, open_tab }
+import ./lettering
+import ./notation
 import ./shapes { line }
+import ./speed { Ice }
+import ./stroke { Stroke }
 import ./vector { Vector }
 
 pub const emma = "76 m · 17 edges · 6 turns · 6 pushes"
 pub const emma_on_fresh = "76 m · 15 edges · 6 turns · 4 pushes"
 pub const emma_on_pond = "76 m · 22 edges · 6 turns · 11 pushes"
 pub const tom = "83 m · 17 edges · 8 turns · 6 pushes"
+
+pub const unkept = "This browser won't save, so figures won't be kept."
 
 pub fn open_rink(address: Str = "/", browser: Str = "tab") -> BrowserTab {
   tab = open_tab(address, browser: browser)
@@ -103,9 +109,15 @@ pub fn current_title(tab: BrowserTab) -> Text { tab.texts(css("[aria-current] .t
 
 pub fn summary(tab: BrowserTab) -> Text { tab.texts(css(".summary")).join("") }
 
-pub fn is_row_in_sight(tab: BrowserTab, row: Str) -> Bool {
+// The row may stick out of the list by `slack` pixels.
+pub fn is_row_in_sight(tab: BrowserTab, row: Str, slack: F64 = 1.0) -> Bool {
   (list, box) = (tab.bounding_box(css("ol")), tab.bounding_box(css(row)))
-  list.y - 1.0 <= box.y and box.y + box.height <= list.y + list.height + 1.0
+  list.y - slack <= box.y and box.y + box.height <= list.y + list.height + slack
+}
+
+// How many pixels of the list have gone off its top.
+pub fn scrolled(tab: BrowserTab) -> F64 {
+  tab.bounding_box(css("ol")).y - tab.bounding_box(css("li:first-child")).y
 }
 
 // She's at the end and no row is dimmed, but the list is at its start.
@@ -122,11 +134,25 @@ pub fn is_starting(tab: BrowserTab) -> Bool {
 }
 
 // The summary of each figure that "Earlier" reaches, beginning with the one on the ice.
-pub fn summaries_back(tab: BrowserTab) -> List<Text> {
-  var found: List<Text> = [summary(tab)]
+pub fn summaries_back(tab: BrowserTab) -> List<Text> { read_back(tab, () => summary(tab)) }
+
+// The meters of every figure that's kept, and its ice if that isn't worn, as in "14 on Pond, 3, 2".
+// The newest has to be on the ice, and comes first.
+pub fn kept_figures(tab: BrowserTab) -> Text {
+  expect tab.is_disabled("Later")
+  figures = read_back(tab, () => {
+    (meters, ice) = (Text(summary(tab).cut(' ').0), chosen_ice(tab))
+    if ice == "Worn" { meters } else { "{meters} on {ice}" }
+  })
+
+  figures.join(", ")
+}
+
+fn read_back(tab: BrowserTab, describe: fn() -> Text) -> List<Text> {
+  var found: List<Text> = [describe()]
   while tab.is_enabled("Earlier") {
     tab.click("Earlier")
-    found.push(summary(tab))
+    found.push(describe())
   }
 
   found
@@ -138,4 +164,13 @@ pub fn copy_link(tab: BrowserTab) -> Text {
   whole = tab.copied() else panic("nothing was copied")
   expect whole.starts_with("http")
   "/{whole.cut_text("//").1?.cut('/').1 else panic("it has no path")}"
+}
+
+pub fn link_to(name: Str, ice: Ice = :worn) -> Text {
+  "/#{notation.write(lettering.write(name), ice)}"
+}
+
+// What the browser keeps for a level line on worn ice.
+pub fn dash_text(meters: F64) -> Text {
+  notation.write(Stroke.through(line([(0.0, 0.0), (meters, 0.0)])), :worn)
 }

@@ -1,24 +1,13 @@
 // Figures that outlast a reload, and are shared between tabs.
 import test_tabs { BrowserTab, css, wait }
 import ./gestures {
-  appears_finished, draw_dash, emma, open_rink, summaries_back, summary, tom, type_name,
+  appears_finished, dash_text, draw_dash, emma, kept_figures, open_rink, summaries_back, summary,
+  tom, type_name, unkept,
 }
-import ./notation
-import ./shapes { line }
-import ./stroke { Stroke }
 
 with test_tabs
 
 const unreadable = "A figure that was kept can't be read."
-const unkept = "This browser won't save, so figures won't be kept."
-
-fn meters_back(tab: BrowserTab) -> Text {
-  summaries_back(tab).map(text => text.cut(' ').0).join(" ")
-}
-
-fn dash(meters: F64) -> Text {
-  notation.write(Stroke.through(line([(0.0, 0.0), (meters, 0.0)])), :worn)
-}
 
 test "after a reload the newest figure is on the ice, finished, and the others are before it" {
   set_time_limit(120s)
@@ -42,7 +31,7 @@ test "the last ten outlast a closed tab, and no more are stored" {
   expect tab.stored_keys(:local).count(key => key.starts_with("figure/")) == 10
   expect tab.stored(:local, "another page's") == "kept"
   tab.close()
-  expect meters_back(open_rink()) == "12 11 10 9 8 7 6 5 4 3"
+  expect kept_figures(open_rink()) == "12, 11, 10, 9, 8, 7, 6, 5, 4, 3"
 }
 
 test "two tabs make one list, and leave each other's ice alone" {
@@ -70,17 +59,17 @@ test "a figure stays on the ice when another tab makes ten newer ones" {
   for meters in 2..=11 { draw_dash(second, meters) }
   expect summary(first) == emma and first.is_disabled("Earlier")
   first.click("Later")
-  expect meters_back(first) == "2"
+  expect summary(first).starts_with("2 m") and first.is_disabled("Earlier")
 }
 
 test "a save that this tab never heard of isn't lost, even if its clock was far ahead" {
   set_time_limit(120s)
   tab = open_rink()
   draw_dash(tab, 2)
-  tab.store(:local, "figure/99000000000000000", dash(3.0), is_heard: false)
+  tab.store(:local, "figure/99000000000000000", dash_text(3.0), is_heard: false)
   draw_dash(tab, 4)
   tab.reload()
-  expect meters_back(tab) == "4 3 2"
+  expect kept_figures(tab) == "4, 3, 2"
 }
 
 test "a tab that was frozen catches up when it's shown" {
@@ -88,9 +77,9 @@ test "a tab that was frozen catches up when it's shown" {
   tab = open_rink()
   draw_dash(tab, 2)
   tab.hide()
-  tab.store(:local, "figure/1", dash(3.0), is_heard: false)
+  tab.store(:local, "figure/1", dash_text(3.0), is_heard: false)
   tab.show()
-  expect meters_back(tab) == "2 3"
+  expect kept_figures(tab) == "2, 3"
 }
 
 test "if the storage is full, the page says so once, and works as it did" {
@@ -108,7 +97,7 @@ test "if the storage is full, the page says so once, and works as it did" {
   tab.set_storage_full(false)
   draw_dash(tab, 2)
   tab.reload()
-  expect meters_back(tab) == "2 83 76"
+  expect kept_figures(tab) == "2, 83, 76"
 }
 
 test "the notice that figures won't be kept comes back only after saving has worked again" {
@@ -135,21 +124,21 @@ test "the notice that figures won't be kept comes back only after saving has wor
 test "a figure that couldn't be saved costs none that was" {
   set_time_limit(120s)
   tab = open_rink()
-  for number in 2..=11 { tab.store(:local, "figure/{number}", dash(F64(number))) }
+  for number in 2..=11 { tab.store(:local, "figure/{number}", dash_text(F64(number))) }
   tab.set_storage_full(true)
   draw_dash(tab, 12)
-  expect meters_back(tab) == "12 11 10 9 8 7 6 5 4 3"
+  expect kept_figures(tab) == "12, 11, 10, 9, 8, 7, 6, 5, 4, 3"
   tab.reload()
-  expect meters_back(tab) == "11 10 9 8 7 6 5 4 3 2"
+  expect kept_figures(tab) == "11, 10, 9, 8, 7, 6, 5, 4, 3, 2"
 }
 
 test "if what was saved can't be read, the page says so, opens empty, and can save again" {
   set_time_limit(120s)
   (key, text) = each(
     ("figure/1", "\{}"),
-    ("figure/1", dash(1.0)),
-    ("figure/01", dash(5.0)),
-    ("figure/{Int.max_value()}", dash(5.0)),
+    ("figure/1", dash_text(1.0)),
+    ("figure/01", dash_text(5.0)),
+    ("figure/{Int.max_value()}", dash_text(5.0)),
   )
   tab = open_rink()
   tab.store(:local, key, text)
@@ -157,16 +146,16 @@ test "if what was saved can't be read, the page says so, opens empty, and can sa
   expect tab.is_visible(unreadable) and summary(tab) == "None yet" and tab.is_disabled("Earlier")
   draw_dash(tab, 2)
   tab.reload()
-  expect not tab.is_visible(unreadable) and meters_back(tab) == "2"
+  expect not tab.is_visible(unreadable) and kept_figures(tab) == "2"
 }
 
 test "one that can't be read loses no other" {
   set_time_limit(120s)
   tab = open_rink()
-  for (number, text) in [(1, dash(2.0)), (2, dash(3.0)), (3, dash(4.0) + "0")] {
+  for (number, text) in [(1, dash_text(2.0)), (2, dash_text(3.0)), (3, dash_text(4.0) + "0")] {
     tab.store(:local, "figure/{number}", text)
   }
 
   tab.reload()
-  expect tab.is_visible(unreadable) and meters_back(tab) == "3 2"
+  expect tab.is_visible(unreadable) and kept_figures(tab) == "3, 2"
 }

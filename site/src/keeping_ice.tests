@@ -2,12 +2,10 @@
 import test_tabs { BrowserTab, css, wait }
 import ./gestures {
   appears_finished, chosen_ice, copy_link, emma, emma_on_fresh, emma_on_pond, forget, is_starting,
-  open_rink, summaries_back, summary, tom, type_name,
+  open_rink, summaries_back, summary, tom, type_name, unkept,
 }
 
 with test_tabs
-
-const unkept = "This browser won't save, so figures won't be kept."
 
 fn shows(tab: BrowserTab, expected: Str, ice: Str) -> Bool {
   summary(tab) == expected and chosen_ice(tab) == ice

@@ -2,9 +2,8 @@ import test_tabs { BrowserTab, css, open_blank_tab, wait }
 import ./figure
 import ./gestures {
   appears_finished, colors_near, copy_link, draw, draw_dash, emma, emma_on_fresh, emma_on_pond,
-  is_silver, is_starting, open_rink, summaries_back, summary, tom, type_name,
+  is_silver, is_starting, kept_figures, link_to, open_rink, summaries_back, summary, tom, type_name,
 }
-import ./lettering
 import ./shapes { line }
 import ./vector { Vector }
 
@@ -12,8 +11,6 @@ with test_tabs
 
 const damaged = "This link is damaged."
 const dorothy = "101 m · 28 edges · 15 turns · 9 pushes"
-
-fn link_to(name: Str, ice: Ice = :worn) -> Text { "/#{notation.write(lettering.write(name), ice)}" }
 
 test "a link from a wide screen is performed on a phone, and is taken once" {
   set_time_limit(120s)
@@ -131,8 +128,7 @@ test "a link that's opened with ten figures kept drops the oldest, without a not
   tab.visit(link_to("Tom"))
   expect summary(tab) == tom and tab.count(css(".toast")) == 0
   tab.reload()
-  expect summary(tab) == tom
-  expect summaries_back(tab).map(text => text.cut(' ').0).join(" ") == "83 11 10 9 8 7 6 5 4 3"
+  expect summary(tab) == tom and kept_figures(tab) == "83, 11, 10, 9, 8, 7, 6, 5, 4, 3"
 }
 
 test "an address with nothing after its # is no link, and changes nothing" {

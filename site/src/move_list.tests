@@ -1,6 +1,8 @@
 import test_tabs { BrowserTab, becomes_true, css, wait }
 import ./figure_helpers { written }
-import ./gestures { current_title, draw, is_gold, is_silver, open_rink }
+import ./gestures {
+  current_title, draw, is_gold, is_row_in_sight, is_silver, open_rink, scrolled, type_name,
+}
 import ./shapes { humps, line }
 
 with test_tabs
@@ -23,8 +25,7 @@ test "the moves are listed and numbered" {
 test "a long list has every one of the figure's moves, in order" {
   shown = written("Michelle")
   tab = open_rink()
-  tab.type("A name to skate", "Michelle")
-  tab.press("enter")
+  type_name(tab, "Michelle")
   expect shown.marks.size > 20
   expect tab.texts(css("li .title")) == shown.marks.map(mark => mark.move.title())
   expect tab.texts(css("li .place")) == List.filled_by(shown.marks.size, i => "{i + 1}")
@@ -84,16 +85,9 @@ test "tabbing to a move lights its mark, and leaves the tracing whole" {
 
 test "a long list scrolls to keep up with her" {
   tab = open_rink()
-  tab.type("A name to skate", "mum")
-  tab.press("enter")
+  type_name(tab, "mum")
   wait(20s)
-  (list, row) = (tab.bounding_box(css("ol")), tab.bounding_box(css("[aria-current]")))
-  expect tab.bounding_box(css("li:first-child")).y < list.y
-  expect list.y <= row.y and row.y + row.height <= list.y + list.height
-}
-
-fn scrolled(tab: BrowserTab) -> F64 {
-  tab.bounding_box(css("ol")).y - tab.bounding_box(css("li:first-child")).y
+  expect scrolled(tab) > 0.0 and is_row_in_sight(tab, "[aria-current]", slack: 0.0)
 }
 
 // The ways to visit the list without choosing a move.
@@ -103,8 +97,7 @@ test "while she stands still, the list stays where the person has put it" {
   set_time_limit(120s)
   (visit, has_finished) = (each(Visit.all), each(false, true))
   tab = open_rink()
-  tab.type("A name to skate", "mum")
-  tab.press("enter")
+  type_name(tab, "mum")
   tab.click(css("li:last-child button"))
   if has_finished {
     tab.click("Skate on")

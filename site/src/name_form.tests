@@ -5,8 +5,7 @@ with test_tabs
 
 test "a typed name is skated" {
   tab = open_rink()
-  tab.type("A name to skate", "Lili")
-  tab.press("enter")
+  type_name(tab, "Lili")
   expect summary(tab).contains(" 2 turns")
 }
 
