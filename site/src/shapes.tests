@@ -1,6 +1,7 @@
 // Lines that several files' tests draw.
 import math { pi, tau }
 import random
+import ./arc { Arc }
 import ./camera { Camera }
 import ./stroke { Stroke }
 import ./vector { Vector }
@@ -10,6 +11,10 @@ pub fn line(corners: [(F64, F64)]) -> List<Vector> { corners.map(((x, y)) => Vec
 // It runs counterclockwise round the center of the rink.
 pub fn circle(radius: F64, laps: Int = 1) -> List<Vector> {
   List.filled_by(laps * 90 + 1, i => Vector.toward(tau * F64(i) / 90.0) * radius)
+}
+
+pub fn points_on(curve: Arc) -> List<Vector> {
+  List.filled_by(31, i => curve.point_at(curve.length * F64(i) / 30.0))
 }
 
 // Two clockwise humps, as in the letter m or a 3 on its side, with a sharp point between them.
