@@ -1,7 +1,7 @@
 import test_tabs { css, wait }
 import ./gestures {
-  drag_along, draw, draw_by_finger, emma, is_gold, is_silver, open_rink, pixel_of, slide_along,
-  summary, type_name,
+  current_title, drag_along, draw, draw_by_finger, emma, has_groove, is_gold, is_silver, open_phone,
+  open_rink, pixel_of, slide_along, summary, type_name,
 }
 import ./shapes { circle, crossings, humps, line }
 
@@ -96,4 +96,17 @@ test "a touch that the browser cancels makes no figure, and the next finger can 
   expect summary(tab) == emma and tab.count(css(".toast")) == 0 and tab.is_disabled("Earlier")
   draw_by_finger(tab, line([(-5.0, 0.0), (5.0, 0.0)]))
   expect summary(tab).starts_with("10 m")
+}
+
+test "a finger draws on a phone's rink without scrolling the page, and can tap a move" {
+  set_time_limit(120s)
+  tab = open_phone(320, 568)
+  top = tab.bounding_box(css("canvas")).y
+  draw_by_finger(tab, line([(-4.0, -6.0), (-4.0, 4.0), (4.0, 4.0)]))
+  expect summary(tab).starts_with("18 m") and summary(tab).contains(" 1 turn ")
+  wait(10s)
+  expect tab.bounding_box(css("canvas")).y == top
+  expect has_groove(tab, -1.0, 4.0) and not has_groove(tab, -1.0, -4.0)
+  tab.tap(css("li:first-child button"))
+  expect current_title(tab).starts_with("Push") and not has_groove(tab, -1.0, 4.0)
 }

@@ -66,6 +66,12 @@ pub fn draw_by_finger(tab: BrowserTab, places: [Vector]) {
   tab.finger_up()
 }
 
+// Each of these is just long enough to make a figure.
+pub fn swipe_twice(tab: BrowserTab) {
+  draw_by_finger(tab, line([(0.0, -4.0), (0.0, -6.0)]))
+  draw_by_finger(tab, line([(5.0, -6.0), (7.0, -6.0)]))
+}
+
 pub fn draw_dash(tab: BrowserTab, meters: Int) {
   draw(tab, line([(-7.0, 0.0), (F64(meters) - 7.0, 0.0)]))
 }
@@ -73,6 +79,12 @@ pub fn draw_dash(tab: BrowserTab, meters: Int) {
 pub fn type_name(tab: BrowserTab, name: Str) {
   tab.type("A name to skate", name)
   tab.press("enter")
+}
+
+// This taps the button, where `type_name` presses Enter.
+pub fn tap_in_name(tab: BrowserTab, name: Str) {
+  tab.type("A name to skate", name)
+  tab.tap("Skate it")
 }
 
 pub fn forget(tab: BrowserTab) {

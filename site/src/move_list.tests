@@ -1,7 +1,8 @@
 import test_tabs { BrowserTab, becomes_true, css, wait }
 import ./figure_helpers { written }
 import ./gestures {
-  current_title, draw, is_gold, is_row_in_sight, is_silver, open_rink, scrolled, type_name,
+  current_title, draw, draw_by_finger, has_groove, is_gold, is_row_in_sight, is_silver, open_phone,
+  open_rink, scrolled, tap_in_name, type_name,
 }
 import ./shapes { humps, line }
 
@@ -148,4 +149,42 @@ test "by mouse or by keyboard, a row that's reached stays lit and in place until
   reach(tab, "A name to skate", by_mouse)
   expect not is_gold(tab, -3.0, 0.0)
   expect becomes_true(5s, () => scrolled(tab) > before + 100.0)
+}
+
+test "on a phone the list keeps up with her, and the rink stays where it is" {
+  set_time_limit(120s)
+  tab = open_phone(320, 568)
+  tap_in_name(tab, "mum")
+  top = tab.bounding_box(css("canvas")).y
+  wait(20s)
+  expect scrolled(tab) > 0.0 and is_row_in_sight(tab, "[aria-current]", slack: 0.0)
+  expect tab.bounding_box(css("canvas")).y == top
+}
+
+test "on a phone a long list can be swiped back to its first move" {
+  set_time_limit(120s)
+  tab = open_phone(390, 900)
+  tap_in_name(tab, "mum")
+  wait(40s)
+  tab.tap("Pause")
+  expect scrolled(tab) > 250.0
+  for _ in 0..5 {
+    tab.finger_down(css("ol"), 100.0, 20.0)
+    tab.finger_move(css("ol"), 100.0, 220.0)
+    tab.finger_up()
+  }
+
+  expect scrolled(tab) <= 0.0
+  tab.tap(css("li:first-child button"))
+  expect current_title(tab).starts_with("Push") and tab.count(css("li:not(.ahead)")) == 1
+}
+
+test "a move that was tapped isn't lit in the next figure" {
+  set_time_limit(120s)
+  tab = open_phone(800, 900)
+  tap_in_name(tab, "mum")
+  tab.tap(css("li:nth-child(2) button"))
+  draw_by_finger(tab, line([(-4.0, 4.0), (4.0, 4.0)]))
+  wait(10s)
+  expect has_groove(tab, -3.0, 4.0) and not is_gold(tab, -3.0, 4.0)
 }

@@ -1,8 +1,8 @@
 // Going back and on through the visit's figures.
 import test_tabs { css, wait }
 import ./gestures {
-  appears_finished, drag_along, draw, draw_dash, emma, is_row_in_sight, is_silver, open_rink,
-  summary, tom, type_name,
+  appears_finished, drag_along, draw, draw_by_finger, draw_dash, emma, has_groove, is_row_in_sight,
+  is_silver, open_phone, open_rink, summary, swipe_twice, tom, type_name,
 }
 import ./shapes { humps, line }
 
@@ -99,4 +99,20 @@ test "a keyboard user keeps their place at the first and last figure, and goes n
   tab.press_in("Skate again", key)
   tab.press_in("Later", key)
   expect tab.is_visible("Pause")
+}
+
+test "a signature that's lost to two stray swipes can be brought back" {
+  set_time_limit(120s)
+  tab = open_phone(390, 800)
+  draw_by_finger(tab, line([(-4.0, -6.0), (-4.0, 4.0), (4.0, 4.0)]))
+  (signed, rows) = (summary(tab), tab.texts(css("li")))
+  swipe_twice(tab)
+  expect summary(tab).starts_with("2 m") and not has_groove(tab, -1.0, 4.0)
+
+  for _ in 0..2 { tab.tap("Earlier") }
+  expect summary(tab) == signed and tab.texts(css("li")) == rows
+  expect appears_finished(tab) and has_groove(tab, -1.0, 4.0) and tab.is_disabled("Earlier")
+
+  for _ in 0..2 { tab.tap("Later") }
+  expect summary(tab).starts_with("2 m") and has_groove(tab, 5.5, -6.0) and tab.is_disabled("Later")
 }
