@@ -54,7 +54,9 @@ test "the tracing is the listed moves, in order, and stays on the ice" (seed: u1
   expect_faithful(figure_of(scribble(seed), ice: ice))
 }
 
-test "so is that of a pointer that jumps about, near or far" (jumps: [(i8, i8); 12]) {
+test "the tracing of a pointer that jumps about, near or far, is the listed moves" (
+  jumps: [(i8, i8); 12],
+) {
   set_time_limit(120s)
   scale = each(0.004, 0.02, 0.2)
   drawn = jumping(jumps, scale)
@@ -89,7 +91,7 @@ test "the ice never changes a scribble's line" (seed: u16) {
   expect_one_line(scribble(seed))
 }
 
-test "nor a name's, nor the longest stroke's" {
+test "the ice never changes a name's line, or the longest stroke's" {
   set_time_limit(120s)
   expect_one_line(each(lettering.write("Emma"), lettering.write("Dorothy"), along_the_boards(1)))
 }

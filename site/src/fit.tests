@@ -54,9 +54,9 @@ test "the arcs join without a kink, and stay within a boot's length of the line"
   expect_close_fit(seed)
 }
 
-test "they cut across a spur that's smoothed over" { expect_close_fit(each(3027, 3200, 9224)) }
+test "the arcs cut across a spur that's smoothed over" { expect_close_fit(each(3027, 3200, 9224)) }
 
-test "they follow a flick at the end, and a jog that falls between an arc's probes" {
+test "the arcs follow a flick at the end, and a jog that falls between their probes" {
   set_time_limit(120s)
   expect_close_fit(each(2814, 5955, 6326, 8618, 13362, 13807, 15010))
 }

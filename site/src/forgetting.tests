@@ -64,7 +64,7 @@ test "a figure stays on another tab's ice when it's forgotten, and isn't saved a
   expect summaries_back(first) == [tom]
 }
 
-test "two tabs can both be asking about the same figure, and only it goes" {
+test "two tabs can both be asking whether to forget the same figure, and only it goes" {
   set_time_limit(120s)
   first = open_rink()
   for name in ["Emma", "Tom"] { type_name(first, name) }
@@ -75,7 +75,7 @@ test "two tabs can both be asking about the same figure, and only it goes" {
   expect first.stored_keys(:local).size == 1
 }
 
-test "a link that's pasted in while it asks isn't forgotten in the figure's place" {
+test "a link that's pasted in while Forget asks isn't forgotten in the figure's place" {
   set_time_limit(120s)
   tab = open_rink()
   type_name(tab, "Emma")
@@ -164,7 +164,7 @@ test "forgetting a figure that's waiting doesn't first drop the oldest to save i
   expect kept_figures(open_rink()) == before
 }
 
-test "a stroke that's finished while it asks withdraws the question, and nothing is erased" {
+test "a stroke that's finished while Forget asks withdraws the question, and nothing is erased" {
   set_time_limit(120s)
   tab = open_rink()
   type_name(tab, "Emma")
@@ -179,7 +179,7 @@ test "a stroke that's finished while it asks withdraws the question, and nothing
   expect kept_figures(open_rink()) == "10"
 }
 
-test "so does one that's ended at 400 meters" {
+test "a stroke that's ended at 400 meters while Forget asks withdraws the question" {
   set_time_limit(120s)
   tab = open_rink()
   type_name(tab, "Emma")
@@ -193,7 +193,7 @@ test "so does one that's ended at 400 meters" {
   expect kept_figures(open_rink()).split(',').list().size == 2
 }
 
-test "the question stands while its figure stays on the ice" {
+test "Forget's question stands while its figure stays on the ice" {
   set_time_limit(120s)
   tab = open_rink()
   type_name(tab, "Emma")

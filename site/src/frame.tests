@@ -29,7 +29,7 @@ test "a scribble is framed closely, with nothing cut off" (seed: u16, jumps: [(i
   expect_framed(jumping(jumps, 0.15))
 }
 
-test "so is a name, a lap of the boards, and a line that's tiny, flat or tall" {
+test "a name, a lap of the boards, and a line that's tiny, flat or tall are framed closely" {
   set_time_limit(120s)
   expect_framed(lettering.write("Emma"))
   expect_framed(along_the_boards(1))

@@ -149,7 +149,7 @@ test "if what was saved can't be read, the page says so, opens empty, and can sa
   expect not tab.is_visible(unreadable) and kept_figures(tab) == "2"
 }
 
-test "one that can't be read loses no other" {
+test "a kept figure that can't be read loses no other" {
   set_time_limit(120s)
   tab = open_rink()
   for (number, text) in [(1, dash_text(2.0)), (2, dash_text(3.0)), (3, dash_text(4.0) + "0")] {

@@ -60,7 +60,7 @@ test "a figure that was kept before there was a choice is on worn ice" {
   expect summary(tab).starts_with("10 m") and chosen_ice(tab) == "Worn"
 }
 
-test "a choice leaves another tab's ice alone, and the last one is kept" {
+test "a choice of ice leaves another tab's rink alone, and the last choice is kept" {
   set_time_limit(120s)
   first = open_rink()
   type_name(first, "Emma")
@@ -78,7 +78,7 @@ test "a choice leaves another tab's ice alone, and the last one is kept" {
   expect summaries_back(first) == [tom, emma_on_fresh]
 }
 
-test "a choice doesn't bring back a figure that another tab forgot, heard or not" {
+test "a choice of ice doesn't bring back a figure that another tab forgot, heard or not" {
   set_time_limit(120s)
   tab = open_rink()
   type_name(tab, "Emma")
@@ -88,7 +88,7 @@ test "a choice doesn't bring back a figure that another tab forgot, heard or not
   expect not tab.is_visible(unkept)
 }
 
-test "a choice that can't be saved is said so, loses no figure, and is saved when there's room" {
+test "an ice that can't be saved gets a notice, loses no figure, and is saved when there's room" {
   set_time_limit(120s)
   tab = open_rink()
   for name in ["Tom", "Emma"] { type_name(tab, name) }
@@ -105,7 +105,7 @@ test "a choice that can't be saved is said so, loses no figure, and is saved whe
   expect summaries_back(tab) == [emma_on_pond]
 }
 
-test "a choice that's waiting to be saved doesn't bring back a forgotten figure either" {
+test "a choice of ice that's waiting to be saved doesn't bring back a forgotten figure" {
   set_time_limit(120s)
   tab = open_rink()
   type_name(tab, "Emma")

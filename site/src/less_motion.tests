@@ -14,7 +14,7 @@ fn open_still_rink() -> BrowserTab {
   tab
 }
 
-test "a name appears finished, and stays so until she's asked to skate it" {
+test "with less motion, a name appears finished, and stays so until she's asked to skate it" {
   set_time_limit(120s)
   tab = open_still_rink()
   type_name(tab, "Emma")
@@ -29,7 +29,7 @@ test "a name appears finished, and stays so until she's asked to skate it" {
   expect is_row_in_sight(tab, "[aria-current]")
 }
 
-test "a stroke appears just as she would have left it" {
+test "with less motion, a stroke appears just as she would have left it" {
   set_time_limit(120s)
   tab = open_rink()
   draw(tab, humps())
@@ -66,7 +66,7 @@ test "she can be sent on from a move of a finished figure, and the list follows 
   expect is_row_in_sight(tab, "[aria-current]")
 }
 
-test "what counts is the setting when the figure is made" {
+test "less motion counts only if it's asked for when the figure is made" {
   set_time_limit(120s)
   tab = open_rink()
   type_name(tab, "Emma")

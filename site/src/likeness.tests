@@ -47,17 +47,19 @@ test "the tracing stays within a boot's length of a scribble" (seed: u16) {
   expect_likeness(scribble(seed))
 }
 
-test "and of a jerky line" (seed: u16) {
+test "the tracing stays within a boot's length of a jerky line" (seed: u16) {
   set_time_limit(120s)
   expect_likeness(jerks(seed))
 }
 
-test "and of a pointer that jumps about" (jumps: [(i8, i8); 12]) {
+test "the tracing stays within a boot's length of a pointer that jumps about" (
+  jumps: [(i8, i8); 12],
+) {
   set_time_limit(120s)
   expect_likeness(jumping(jumps, each(0.004, 0.02)))
 }
 
-test "and of each letter, large or small" {
+test "the tracing stays within a boot's length of each letter, large or small" {
   set_time_limit(120s)
   expect_likeness(
     lettering.write(each("Emma", "abcdefghi", "jklmnopqr", "stuvwxyz", "m ".repeat(10)))
@@ -76,12 +78,12 @@ test "a line that doubles back within half a meter of a sharp point makes no loo
   expect_likeness(Stroke.through(line([(-2.0, 0.0), (0.0, 0.0)]) + rest))
 }
 
-test "nor does a scribble that begins or ends with a flick" {
+test "a scribble that begins or ends with a flick makes no loop" {
   set_time_limit(120s)
   expect_likeness(scribble(each(2814, 8618, 13362, 30290, 36264, 63883)))
 }
 
-test "nor does a jerky line" {
+test "a jerky line makes no loop off the stroke" {
   set_time_limit(120s)
   expect_likeness(jerks(each(6411, 24864, 37606, 51642, 56405)))
 }
@@ -91,8 +93,8 @@ test "holding her bend into a point doesn't take her off the line" {
   expect_likeness(jerks(each(1530, 12829, 49295, 59536, 63715)))
 }
 
-// A link can hold such a line. The longest of these once took her 350 meters off the rink.
-test "nor does a line that shuttles on the spot, in step with the fit's own points" {
+// A link can hold a line like this. The longest of these once took her 350 meters off the rink.
+test "she stays on a line that shuttles on the spot, in step with the fit's own points" {
   set_time_limit(120s)
   (x, y, steps) = each((0.1, 0.0, 4_000), (0.1, 0.0, 400), (0.2, 0.0, 136), (0.0, 0.2, 137))
   shuttle = List.filled_by(steps, i => Vector { x, y } * F64(i % 2))

@@ -86,7 +86,7 @@ test "she's shown at the speed that her path leaves her, and below 2 m/s only in
   expect_honest_speed(jerks(seed).points, ice)
 }
 
-test "even where one leg once cost more than a push gives" {
+test "she's shown at her true speed where a line on the pond ends in a tight flick" {
   set_time_limit(120s)
   expect_honest_speed(scribble(each(855, 3285, 6561, 12366)).points, :pond)
 }

@@ -26,7 +26,7 @@ test "a stroke and its ice are read back as they were written" (
   for scale in [0.001, 0.02, 0.2] { expect_read_back(jumping(jumps, scale), ice) }
 }
 
-test "and gives the same figure, however long or short it is" {
+test "a stroke that's read back gives the same figure, however long or short it is" {
   drawn = each(along_the_boards(1), Stroke.through(line([(0.001, -0.001), (-1.5, -0.001)])))
   ice = each(Ice.fresh, Ice.worn, Ice.pond)
   (again, its_ice) = read(write(drawn, ice)) else panic("it was refused")
@@ -110,7 +110,10 @@ test "whatever is forged is either refused or skated" (bytes: [u8; 24]) {
 }
 
 // No hand is this regular, and the fit's evenly spaced points may fall on one another.
-test "so is a line that goes round and round a few spots" (spots: [(u8, u8); 4], ice: Ice) {
+test "a line that goes round and round a few spots is either refused or skated" (
+  spots: [(u8, u8); 4],
+  ice: Ice,
+) {
   set_time_limit(120s)
   (period, grid) = each((2, 0.1), (3, 0.05), (4, 0.03))
   cycle = spots.map(((x, y)) => Vector { x: F64(x % 8), y: F64(y % 8) } * grid)

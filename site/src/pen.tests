@@ -65,12 +65,12 @@ fn paused_line(seed: u16, degrees: F64) -> Stroke {
   hand.draw(pauses[0] + before + pauses[1] + after[1..] + pauses[2])
 }
 
-test "no pause makes a turn in a smooth line" (seed: u16) {
+test "no pause of the hand makes a turn in a smooth line" (seed: u16) {
   set_time_limit(120s)
   expect turn_count(paused_line(seed, 0.0)) == 0
 }
 
-test "nor adds one to a sharp point, nor takes its own away" (seed: u16) {
+test "a sharp point has exactly one turn, however the hand pauses there" (seed: u16) {
   set_time_limit(120s)
   expect turn_count(paused_line(seed, each(135.0, 150.0, 180.0))) == 1
 }
@@ -84,7 +84,7 @@ test "a pause of any length uses up none of the 400 meters" {
   expect hand.draw([start] + pause + [end]) == hand.draw([start, spot, end])
 }
 
-test "nor does a tap become a figure, however long it trembles" (seed: u16) {
+test "a tap never becomes a figure, however long it trembles" (seed: u16) {
   var rng = random.new(seed)
   hand = any_hand(edit rng)
   expect hand.draw(any_pause(edit rng, Vector { x: 160.0, y: 99.0 })).length < figure.shortest

@@ -48,7 +48,7 @@ test "a ripple has no sharp point, whatever its wavelength" {
   expect split(ripple).size == 1
 }
 
-test "nor has a gentle zigzag, however close its corners are" {
+test "a gentle zigzag has no sharp point, however close its corners are" {
   (length, degrees) = (F64(each(8..=24)) / 20.0, each(30.0, 45.0, 55.0))
   step = Vector.toward(degrees.to_radians() / 2.0) * length
   zigzag = List.filled_by(12, i => Vector { x: step.x * F64(i), y: step.y * F64(i % 2) })

@@ -3,7 +3,7 @@ import random
 import ./runs
 
 // One pixel of the narrowest phone is 10 by 11.4 cm.
-test "a figure that was kept with a pause in it gains no point there" (seed: u16) {
+test "a figure that was kept with a pause in it has no tip put back there" (seed: u16) {
   var rng = random.new(seed)
   pause = List.filled_by(rng.below(60), _ => Vector {
     x: 0.1 * F64(rng.below(3) - 1),

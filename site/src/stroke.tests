@@ -34,7 +34,7 @@ test "a stroke is retraced exactly from its spots" (seed: u16, jumps: List<(i8, 
   for scale in [0.001, 0.02, 0.2] { expect_retraced(jumping(jumps, scale)) }
 }
 
-test "so is one whose last step was cut to almost nothing, or rounded past the limit" {
+test "a stroke is retraced if its last step was cut to almost nothing, or rounded past the limit" {
   // Fifteen crossings take 390 meters, and the next step leaves up to 10 cm.
   for left in 0..=10 {
     for degrees in 0..360 by 5 {

@@ -30,7 +30,7 @@ fn draw_with_pause(tab: BrowserTab, corners: [(F64, F64)], pause: [Vector]) {
   tab.pointer_up()
 }
 
-test "a pause makes no turn in a level line" {
+test "a finger that trembles makes no turn in a level line" {
   set_time_limit(120s)
   tab = open_phone(each(390, 320), 800)
   pause = offsets(each(Tremble.along, Tremble.across, Tremble.at_random), each(10, 20, 200))
@@ -38,7 +38,7 @@ test "a pause makes no turn in a level line" {
   expect summary(tab).starts_with("12 m") and summary(tab).contains(" 0 turns ")
 }
 
-test "a pause at a sharp point leaves it one turn" {
+test "a finger that trembles at a sharp point leaves it one turn" {
   set_time_limit(120s)
   tab = open_phone(each(390, 320), 800)
   pause = offsets(each(Tremble.along, Tremble.across, Tremble.at_random), 20)

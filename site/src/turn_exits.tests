@@ -102,7 +102,10 @@ test "she holds her foot out of every turn of a scribble, and makes no push that
   expect_no_early_push(scribbled.track)
 }
 
-test "so she does for a pointer that jumps about" (jumps: [(i8, i8); 12], ice: Ice) {
+test "she holds her foot out of a jumping pointer's turns, and makes no push that could wait" (
+  jumps: [(i8, i8); 12],
+  ice: Ice,
+) {
   set_time_limit(120s)
   scale = each(0.004, 0.02)
   drawn = jumping(jumps, scale)

@@ -33,7 +33,7 @@ test "she turns at each sharp corner that's drawn, in order, and at no gentle on
   expect_turns_at_sharp_corners(seed)
 }
 
-test "nor at a gentle one between two that swing the other way" {
+test "she doesn't turn at a gentle corner between two that swing the other way" {
   expect_turns_at_sharp_corners(31426)
 }
 
@@ -89,7 +89,7 @@ test "she turns once at each of several close points, however slowly they're dra
   expect_turns_at_close_points(seed)
 }
 
-test "even where a point is found as far from its tip as it can be" {
+test "she turns once at each close point, even one that's found as far from its tip as it can be" {
   expect_turns_at_close_points(each(26, 291, 25547))
 }
 
@@ -120,6 +120,6 @@ test "a right angle or more is a turn, and a slight kink isn't, however its side
   expect_turn_if_sharp(seed, each(40.0, 90.0, 105.0, 150.0))
 }
 
-test "even if its tip lies halfway between two of the line's points" {
+test "a right angle is a turn even if its tip lies halfway between two of the line's points" {
   expect_turn_if_sharp(each(17010, 42020, 55087, 58349, 65370), 90.0)
 }

@@ -22,12 +22,12 @@ test "a 3 of any size is a three turn, and so is its mirror image" {
   expect is_one_three_turn(three) and is_one_three_turn(mirrored(three))
 }
 
-test "so is a 3 whose halves cross at its tip" {
+test "a 3 whose halves cross at its tip is a three turn" {
   three = humps()
   expect is_one_three_turn(three[..31] + three[30..].map(point => point - Vector { x: 0.05 }))
 }
 
-test "so is a 3 that's drawn to the whole pixel on a phone" {
+test "a 3 that's drawn to the whole pixel on a phone is a three turn" {
   set_time_limit(120s)
   (radius, nudge) = (F64(each(5..=24)) / 4.0, Vector { x: 0.037, y: -0.211 } * F64(each(0..6)))
   expect is_one_three_turn(to_pixels(humps(radius: radius).map(point => point + nudge), 358.0))
@@ -108,7 +108,7 @@ test "a 3 is a three turn between its own two edges, wherever and however it's d
   expect_three_turn(seed)
 }
 
-test "even if its sharp point is found a step or two off its tip" {
+test "a 3 is a three turn even if its sharp point is found a step or two off its tip" {
   expect_three_turn(each(6582, 28570, 42227, 62072))
 }
 
@@ -128,6 +128,6 @@ test "she changes her bend nowhere near a turn's point" (seed: u16) {
   expect_steady_bends(scribble(seed).points)
 }
 
-test "even where the line curls up just before the point" {
+test "she holds her bend near a turn even where the line curls up just before the point" {
   expect_steady_bends(jerks(each(546, 6013, 11305, 40086, 55585)).points)
 }
