@@ -10,7 +10,8 @@ import ./vector { Vector }
 var held: Pen? = none
 pub live draft = @held?.draft
 
-// Only the pointer that began a stroke draws it, so a resting palm does nothing.
+// Only the pointer that began a stroke draws it. So a palm that lands after the finger does
+// nothing, but one that lands first takes the stroke, and the finger can't draw until it's lifted.
 var pointer = 0
 
 pub fn begin(event: PointerEvent) {

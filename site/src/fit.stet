@@ -47,9 +47,9 @@ pub const shortest_arc = 0.1
 const lanes = 5
 const lane_width = 0.1
 
-// The last arc of a chain. `parent` is the slot that holds the rest. The chain is `length`
+// `arc` is the chain's last, and `parent` is the slot that holds the rest. The chain is `length`
 // meters long, and its bend last changed after `last_change` of them.
-type Link { arc: Arc, cost: F64, parent: Int?, length: F64, last_change: F64? }
+type Chain { arc: Arc, cost: F64, parent: Int?, length: F64, last_change: F64? }
   claim has_fair_length(@arc)
 
 pub spec fn has_fair_length(one: Arc) -> Bool { 0.1 <= one.length <= 9.0 }
@@ -60,7 +60,7 @@ type Search {
   starts_sharp: Bool,
   ends_sharp: Bool,
   tangents: List<F64>,
-  slots: List<Link?>,
+  slots: List<Chain?>,
 }
 
 pub fn arcs_along(
@@ -101,13 +101,13 @@ fn chain_along(run: [Vector], starts_sharp: Bool, ends_sharp: Bool) -> List<Arc>
   claim result.all(has_fair_length)
 
   tangents = List.filled_by(run.size, i => tangent(run, i, ends_sharp))
-  slots: List<Link?> = List.filled(run.size * lanes, none)
+  slots: List<Chain?> = List.filled(run.size * lanes, none)
   var search = Search { run, starts_sharp, ends_sharp, tangents, slots }
   for heading in opening_headings(run) { search.branch_out(0, run[0], heading, none) }
 
   for slot in lanes..(run.size - 1) * lanes {
-    link = search.slots[slot] else continue
-    search.branch_out(slot / lanes, link.arc.end(), link.arc.end_heading(), slot)
+    chain = search.slots[slot] else continue
+    search.branch_out(slot / lanes, chain.arc.end(), chain.arc.end_heading(), slot)
   }
 
   search.cheapest_chain()
@@ -157,7 +157,7 @@ fn Search.offer(edit self, from: Int, to: Int, candidate: Arc, stray: F64, paren
   var cost = arc_price + skew_price * skew * skew
   cost += stray_price * stray * stray * max(candidate.length, 1.0)
   var length = candidate.length, last_change: F64? = none
-  if @link_in(parent) is some(before) {
+  if @chain_in(parent) is some(before) {
     is_change = before.arc.bend != candidate.bend
     change = if @is_near_tip(from) { tip_bend_change_price } else { bend_change_price }
     cost += before.cost + (if is_change { change } else { 0.0 })
@@ -177,11 +177,11 @@ fn Search.offer(edit self, from: Int, to: Int, candidate: Arc, stray: F64, paren
   if cost >= to_beat { return }
   cost += excess_price * max(worst_stray(candidate, @run[from..to + 1]) - tolerance, 0.0)
   if cost < to_beat {
-    best = Link { arc: candidate, cost, parent, length, last_change }
+    best = Chain { arc: candidate, cost, parent, length, last_change }
   }
 }
 
-fn Search.link_in(self, slot: Int?) -> Link? { @slots[try slot] }
+fn Search.chain_in(self, slot: Int?) -> Chain? { @slots[try slot] }
 
 // A chain that has reached the point `to` has this many meters before and after a change of bend.
 fn Search.is_tip_bend_short(self, to: Int, before: F64, after: F64) -> Bool {
@@ -210,14 +210,14 @@ fn tangent(run: [Vector], i: Int, ends_sharp: Bool) -> F64 {
 fn Search.cheapest_chain(self) -> List<Arc> {
   claim result.all(has_fair_length)
 
-  var chain = List<Arc>()
-  var next = @slots[@slots.size - lanes..].filter_map(link => link).min_by(link => link.cost)
-  while next is some(link) {
-    chain.push(link.arc)
-    next = @link_in(link.parent)
+  var arcs = List<Arc>()
+  var next = @slots[@slots.size - lanes..].filter_map(chain => chain).min_by(chain => chain.cost)
+  while next is some(chain) {
+    arcs.push(chain.arc)
+    next = @chain_in(chain.parent)
   }
 
-  chain.reversed()
+  arcs.reversed()
 }
 
 // The typical distance between an arc and the points that it stands for, from a few probes.

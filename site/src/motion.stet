@@ -8,8 +8,8 @@ import ./vector { Vector }
 
 const gravity = 9.81
 
-// These are in meters. A turn takes `turn_reach` on each side of its point.
-const turn_reach = 0.45
+// These are in meters. Her blade swivels over `swivel_reach` on each side of a turn's point.
+const swivel_reach = 0.45
 const rise_reach = 0.9
 const push_reach = 1.8
 
@@ -129,14 +129,14 @@ fn slope_at(track: Track, distance: F64, meters_per_second: F64) -> Slope {
 // She does half of a turn's swivel on the way into its point, and half on the way out.
 fn swivel_at(track: Track, distance: F64) -> F64 {
   track.pivots.sum(pivot => {
-    done = eased(0.5 + (distance - pivot.at) / (2.0 * turn_reach))
+    done = eased(0.5 + (distance - pivot.at) / (2.0 * swivel_reach))
     pivot.swivel * (if distance < pivot.at { done } else { done - 1.0 })
   })
 }
 
 fn turning_at(track: Track, distance: F64) -> F64 {
   gap = track.pivots.map(pivot => (pivot.at - distance).abs()).min() else return 0.0
-  1.0 - eased(gap / (3.0 * turn_reach))
+  1.0 - eased(gap / (3.0 * swivel_reach))
 }
 
 fn finish_at(track: Track, distance: F64) -> F64 {

@@ -22,9 +22,9 @@ fn png_of(shown: Figure, ice: Ice) -> Blob? {
   canvas = document.create_element("canvas")
   canvas.width = frame.pixels_across
   canvas.height = framed.pixels_down
-  pen = try canvas.get_context("2d")
-  scene.paint_rink(pen, framed.eye, ice)
-  scene.paint_figure(pen, framed.eye, shown, shown.track.length)
+  context = try canvas.get_context("2d")
+  scene.paint_rink(context, framed.eye, ice)
+  scene.paint_figure(context, framed.eye, shown, shown.track.length)
 
   // A page test waits for an offscreen canvas to be encoded, and would race with the other kind.
   sheet = OffscreenCanvas(canvas.width, canvas.height)

@@ -33,17 +33,17 @@ task repaint {
     show.lit_move
 
   element = @canvas else return
-  pen = element.get_context("2d") else return
+  context = element.get_context("2d") else return
   if element.width != @pixels_across {
     element.width = @pixels_across
     element.height = (F64(@pixels_across) * camera.height / camera.width).round()
   }
 
-  scene.copy_rink(pen, backdrop_for(element, show.ice) else return)
+  scene.copy_rink(context, backdrop_for(element, show.ice) else return)
   if drawing.draft is some(draft) {
-    scene.paint_draft(pen, Camera {}, draft)
+    scene.paint_draft(context, Camera {}, draft)
   } else if show.current is some(shown) {
-    scene.paint_figure(pen, Camera {}, shown, show.distance, lit_move: show.lit_move)
+    scene.paint_figure(context, Camera {}, shown, show.distance, lit_move: show.lit_move)
   }
 }
 

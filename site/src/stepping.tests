@@ -1,4 +1,4 @@
-// Going back and on through the visit's figures.
+// Going back and on through the figures that are kept.
 import test_tabs { css, wait }
 import ./gestures {
   appears_finished, drag_along, draw, draw_by_finger, draw_dash, emma, has_groove, is_row_in_sight,

@@ -5,7 +5,8 @@ import ./vector { Vector }
 // The fitting has to finish without a noticeable wait, which limits a stroke to this many meters.
 pub const longest = 400.0
 
-// A pointer that has moved less than this many meters is only trembling.
+// A stroke takes a new point only once the pointer is this many meters from its last. That limits
+// how many points it has, and so how long its link is.
 const shortest_step = 0.08
 
 // Rounding the end of a stroke that's cut at its limit moves it by less than this many meters.

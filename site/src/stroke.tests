@@ -1,6 +1,6 @@
 import ./shapes { along_the_boards, crossings, jumping, scribble }
 
-test "a stroke ignores a tremble, and stops short of the boards" {
+test "a stroke ignores a step under 8 cm, and stops short of the boards" {
   stroke = Stroke.through([Vector {}, Vector { y: 0.02 }, Vector { x: 40.0 }])
   expect stroke.points == [Vector {}, Vector { x: 14.1 }]
   expect stroke.length == 14.1

@@ -21,7 +21,7 @@ const flat_radius = 9.0
 const label_gap = 0.55
 
 // At most this many meters on either side of a point belong to its turn.
-const turn_reach = 0.35
+const turn_mark_reach = 0.35
 
 pub fn marks_of(track: Track, listed: [Move]) -> List<Mark> {
   claim result.size == listed.size
@@ -95,7 +95,8 @@ fn blade_cuts(curve: Arc, from: F64) -> List<Cut> {
 fn turn_mark(track: Track, move: Move) -> Mark {
   stride = track.routine.strides[move.stride]
   curve = stride.leg.arc
-  (point, skid) = (track.starts[move.stride] + curve.length, min(turn_reach, curve.length / 4.0))
+  (point, skid) =
+    (track.starts[move.stride] + curve.length, min(turn_mark_reach, curve.length / 4.0))
   skidded = curve.part(curve.length - skid, skid)
   scrape = Cut { arc: skidded, grain: :scrape, width: 0.13, from: point - skid, to: point }
   label = curve.end() + Vector.toward(curve.end_heading()) * label_gap * 1.3
@@ -108,7 +109,7 @@ fn turn_mark(track: Track, move: Move) -> Mark {
 fn opening_of(track: Track, i: Size) -> F64 {
   strides = track.routine.strides
   follows_turn = i > 0 and strides[i - 1].leg.corner is not none
-  turning = if follows_turn { min(turn_reach, 0.7 * strides[i].leg.arc.length) } else { 0.0 }
+  turning = if follows_turn { min(turn_mark_reach, 0.7 * strides[i].leg.arc.length) } else { 0.0 }
   track.starts[i] + turning
 }
 

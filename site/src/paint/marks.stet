@@ -10,42 +10,49 @@ table color_of(grain: Grain) -> Str {
   :snow     => "rgb(255 255 255 / 0.8)"
 }
 
-// Paints what has been cut after `distance` meters. The pen has to be lying on the ice.
-pub fn paint(pen: CanvasRenderingContext2D, marks: [Mark], distance: F64) {
-  trace_grooves(pen, marks, distance)
-  brush.outline(pen, 0.2, "rgb(160 205 255 / 0.08)")
+// Paints what has been cut after `distance` meters. Call `brush.lay_on_ice` first.
+pub fn paint(context: CanvasRenderingContext2D, marks: [Mark], distance: F64) {
+  trace_grooves(context, marks, distance)
+  brush.outline(context, 0.2, "rgb(160 205 255 / 0.08)")
   for mark in marks {
     for cut in mark.cuts {
       if distance <= cut.from { continue }
-      pen.begin_path()
-      trace(pen, cut, distance)
-      brush.outline(pen, cut.width, color_of(cut.grain))
+      context.begin_path()
+      trace(context, cut, distance)
+      brush.outline(context, cut.width, color_of(cut.grain))
     }
   }
 }
 
 // The grooves join end to end, so they make one path.
-fn trace_grooves(pen: CanvasRenderingContext2D, marks: [Mark], distance: F64) {
-  pen.begin_path()
+fn trace_grooves(context: CanvasRenderingContext2D, marks: [Mark], distance: F64) {
+  context.begin_path()
   for mark in marks {
     for cut in mark.cuts {
-      if cut.grain == :groove and distance > cut.from { trace(pen, cut, distance) }
+      if cut.grain == :groove and distance > cut.from { trace(context, cut, distance) }
     }
   }
 }
 
-fn trace(pen: CanvasRenderingContext2D, cut: Cut, distance: F64) {
+fn trace(context: CanvasRenderingContext2D, cut: Cut, distance: F64) {
   center = cut.arc.center()
   from = (cut.arc.start - center).angle()
   to = from + cut.arc.bend.sign * cut.length_by(distance) / cut.arc.radius
-  pen.arc(center.x, center.y, cut.arc.radius, from, to, counterclockwise: cut.arc.bend == :right)
+  context.arc(
+    center.x,
+    center.y,
+    cut.arc.radius,
+    from,
+    to,
+    counterclockwise: cut.arc.bend == :right,
+  )
 }
 
 // Picks out the whole of one mark, whether or not it has been cut yet.
-pub fn paint_lit(pen: CanvasRenderingContext2D, mark: Mark) {
+pub fn paint_lit(context: CanvasRenderingContext2D, mark: Mark) {
   for cut in mark.cuts {
-    pen.begin_path()
-    trace(pen, cut, cut.to)
-    brush.outline(pen, cut.width + 0.04, "#ffc55c")
+    context.begin_path()
+    trace(context, cut, cut.to)
+    brush.outline(context, cut.width + 0.04, "#ffc55c")
   }
 }

@@ -11,11 +11,11 @@ pub table color_of(action: Action) -> Literal {
   :turn(_) => "#ff9db0"
 }
 
-pub fn paint(pen: CanvasRenderingContext2D, eye: Camera, mark: Mark, number: Int) {
+pub fn paint(context: CanvasRenderingContext2D, eye: Camera, mark: Mark, number: Int) {
   spot = eye.project(mark.label)
-  brush.disc(pen, spot, 10.5, "rgb(7 13 24 / 0.72)")
-  pen.font = "600 12px system-ui, sans-serif"
-  pen.text_align = :center
-  pen.fill_style = color_of(mark.move.action)
-  pen.fill_text("{number}", spot.x, spot.y + 4.2)
+  brush.disc(context, spot, 10.5, "rgb(7 13 24 / 0.72)")
+  context.font = "600 12px system-ui, sans-serif"
+  context.text_align = :center
+  context.fill_style = color_of(mark.move.action)
+  context.fill_text("{number}", spot.x, spot.y + 4.2)
 }

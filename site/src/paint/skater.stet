@@ -13,20 +13,20 @@ const skirt = "#ff6b88"
 const hair = "#6b3a24"
 
 // `upward` is 1 for the skater herself, and negative for her reflection.
-type Easel { pen: CanvasRenderingContext2D, eye: Camera, upward: F64 }
+type Easel { context: CanvasRenderingContext2D, eye: Camera, upward: F64 }
 
-pub fn paint(pen: CanvasRenderingContext2D, eye: Camera, skater: Body) {
-  // The boards reflect nothing. A path keeps its place in the picture when the pen is lifted.
-  brush.lay_on_ice(pen, eye)
-  scenery.trace_boards(pen)
-  pen.restore()
-  pen.save()
-  pen.clip()
-  pen.global_alpha = 0.1
-  Easel { pen, eye, upward: camera.reflected }.paint_body(skater)
-  pen.restore()
+pub fn paint(context: CanvasRenderingContext2D, eye: Camera, skater: Body) {
+  // The boards reflect nothing. A path keeps its place in the picture through a `restore`.
+  brush.lay_on_ice(context, eye)
+  scenery.trace_boards(context)
+  context.restore()
+  context.save()
+  context.clip()
+  context.global_alpha = 0.1
+  Easel { context, eye, upward: camera.reflected }.paint_body(skater)
+  context.restore()
 
-  Easel { pen, eye, upward: 1.0 }.paint_body(skater)
+  Easel { context, eye, upward: 1.0 }.paint_body(skater)
 }
 
 // Whatever is further up the rink is further from the eye, and is painted first.
@@ -68,8 +68,8 @@ fn Easel.paint_dress(self, skater: Body) {
   for i, corner in skater.hem {
     pleat = if i % 2 == 0 { skirt } else { dress }
     @stick([skater.waist, corner, skater.hem[(i + 1) % skater.hem.size]], 0.015, pleat)
-    @pen.fill_style = pleat
-    @pen.fill()
+    @context.fill_style = pleat
+    @context.fill()
   }
 
   @stick([skater.waist, skater.chest], 0.17, dress)
@@ -81,12 +81,12 @@ fn Easel.paint_head(self, skater: Body) {
   @stick([collar, skater.head], 0.06, skin)
   parts = [(skater.head, 0.1, hair), (skater.bun, 0.055, hair), (skater.face, 0.085, skin)]
   for (center, radius, color) in parts.sorted_by(part => -part.0.place.y) {
-    brush.disc(@pen, @spot(center), @size(radius), color)
+    brush.disc(@context, @spot(center), @size(radius), color)
   }
 }
 
 fn Easel.stick(self, joints: [Joint], thickness: F64, color: Str) {
-  brush.line(@pen, joints.map(joint => @spot(joint)), @size(thickness), color)
+  brush.line(@context, joints.map(joint => @spot(joint)), @size(thickness), color)
 }
 
 fn Easel.spot(self, joint: Joint) -> Vector {

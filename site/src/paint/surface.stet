@@ -1,4 +1,4 @@
-// How each ice looks. The pen has to be lying on the ice.
+// How each ice looks. Call `brush.lay_on_ice` before any of these.
 import browser
 import math { tau }
 import random
@@ -15,31 +15,31 @@ table tints_of(ice: Ice) -> (Str, Str, Str) {
   :pond  => ("#33474b", "#27393c", "#182628")
 }
 
-pub fn sheen_of(pen: CanvasRenderingContext2D, ice: Ice) -> CanvasGradient {
+pub fn sheen_of(context: CanvasRenderingContext2D, ice: Ice) -> CanvasGradient {
   (middle, between, rim) = tints_of(ice)
-  sheen = pen.create_radial_gradient(-3, 3, 0, 0, 0, half_length * 1.15)
+  sheen = context.create_radial_gradient(-3, 3, 0, 0, 0, half_length * 1.15)
   sheen.add_color_stop(0, middle)
   sheen.add_color_stop(0.55, between)
   sheen.add_color_stop(1, rim)
   sheen
 }
 
-pub fn paint_wear(pen: CanvasRenderingContext2D, ice: Ice) {
+pub fn paint_wear(context: CanvasRenderingContext2D, ice: Ice) {
   match ice {
     :fresh => {}
-    :worn => paint_scuffs(pen)
-    :pond => paint_roughness(pen)
+    :worn => paint_scuffs(context)
+    :pond => paint_roughness(context)
   }
 }
 
 // The faint curves that other skaters have left.
-fn paint_scuffs(pen: CanvasRenderingContext2D) {
+fn paint_scuffs(context: CanvasRenderingContext2D) {
   var rng = random.new(1908)
   for _ in 0..140 {
     (x, y, angle) = (rng.normal() * 8.0, rng.normal() * 5.0, rng.float() * tau)
-    pen.begin_path()
-    pen.arc(x, y, 1.5 + rng.float() * 7.0, angle, angle + 0.15 + rng.float() * 0.6)
-    brush.outline(pen, 0.018, "rgb(190 220 255 / {0.025 + rng.float() * 0.06})")
+    context.begin_path()
+    context.arc(x, y, 1.5 + rng.float() * 7.0, angle, angle + 0.15 + rng.float() * 0.6)
+    brush.outline(context, 0.018, "rgb(190 220 255 / {0.025 + rng.float() * 0.06})")
   }
 }
 
@@ -55,19 +55,19 @@ const pond_layers = [
   Layer { count: 500, length: 0.12, width: 0.06, color: "rgb({frost} / 0.16)" },
 ]
 
-fn paint_roughness(pen: CanvasRenderingContext2D) {
+fn paint_roughness(context: CanvasRenderingContext2D) {
   var rng = random.new(1908)
   for _ in 0..40 {
-    brush.glow(pen, anywhere(edit rng), 0.8 + 1.6 * rng.float(), frost, 0.12)
+    brush.glow(context, anywhere(edit rng), 0.8 + 1.6 * rng.float(), frost, 0.12)
   }
 
   for layer in pond_layers {
     for _ in 0..layer.count {
       (radius, angle) = (1.5 + rng.float() * 7.0, rng.float() * tau)
       center = anywhere(edit rng) - Vector.toward(angle) * radius
-      pen.begin_path()
-      pen.arc(center.x, center.y, radius, angle, angle + layer.length * rng.float() / radius)
-      brush.outline(pen, layer.width, layer.color)
+      context.begin_path()
+      context.arc(center.x, center.y, radius, angle, angle + layer.length * rng.float() / radius)
+      brush.outline(context, layer.width, layer.color)
     }
   }
 }
