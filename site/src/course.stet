@@ -44,6 +44,9 @@ pub spec fn Leg.held(self) -> F64 {
   if @corner is none { @exit_left } else { 0.5 }
 }
 
+// An exit's last leg may run on past the `held` meters by twice `shortest_leg`, since neither side
+// of a cut may be shorter than that. That's 0.1, and 0.101 allows for rounding. The comment on
+// `speed.Ice` says what depends on it.
 spec fn is_exit(leg: Leg, held: F64) -> Bool {
   leg.corner is none
     and if leg.exit_left == 0.0 {

@@ -191,7 +191,10 @@ fn reserves_of(legs: [Leg], ice: Ice) -> List<Int> {
   reserves
 }
 
-// A reserve is only for the meters that she has to stay on her foot.
+// A reserve is only for the meters that she has to stay on her foot. 6_810 is the 6_801 of
+// `speed.drag_of`, and 0.102 is the 0.101 of `course.is_exit`, each with a little more for rounding
+// as legs are added up. 5_000 is any round number above the most that this comes to, and lets the
+// prover go between Int and F64. The comment on `speed.Ice` has the whole sum.
 spec fn is_modest(reserve: Int, leg: Leg) -> Bool {
   if leg.allows_push_after() { return reserve == 0 }
   0 <= reserve <= 5_000 and F64(reserve) <= 6_810.0 * (leg.held() + 0.102)
@@ -205,6 +208,8 @@ fn reserve_before(legs: [Leg], i: Int, ice: Ice, reserve: Int) -> Int {
 
   if legs[i - 1].allows_push_after() { return 0 }
   drag = speed.drag_of(legs[i], ice)
+
+  // She's held for 0.5 m at most, so 0.602 is that and 0.102, and 4_200 is above 6_810 times 0.602.
   prove 0.0 <= legs[i].arc.length <= 0.602 and legs[i].corner is none
   prove 0 <= drag <= 5_000
   prove F64(drag + reserve) <= F64(drag) + F64(reserve) + 0.001
