@@ -193,8 +193,8 @@ fn reserves_of(legs: [Leg], ice: Ice) -> List<Int> {
 
 // A reserve is only for the meters that she has to stay on her foot. 6_810 is the 6_801 of
 // `speed.drag_of`, and 0.102 is the 0.101 of `course.is_exit`, each with a little more for rounding
-// as legs are added up. 5_000 is any round number above the most that this comes to, and lets the
-// prover go between Int and F64. The comment on `speed.Ice` has the whole sum.
+// as legs are added up. 5_000 is just a round number above the most that this comes to, which
+// makes the proof quicker. The comment on `speed.Ice` has the whole sum.
 spec fn is_modest(reserve: Int, leg: Leg) -> Bool {
   if leg.allows_push_after() { return reserve == 0 }
   0 <= reserve <= 5_000 and F64(reserve) <= 6_810.0 * (leg.held() + 0.102)
