@@ -39,8 +39,16 @@ test "the moves are copied while she skates on" with test_tabs {
   text = tab.copied() else ""
   lines = text.split('\n').list()
   expect lines.size == 30 and lines[0] == emma
-  expect lines[1] == "1. Push from the right foot, from rest"
-  expect lines[2] == "2. Left forward outside, 12.0 m, counterclockwise"
+
+  // README.md shows these.
+  expect lines[1..=6] == [
+    "1. Push from the right foot, from rest",
+    "2. Left forward outside, 12.0 m, counterclockwise",
+    "3. Left forward inside, 3.0 m, clockwise",
+    "4. Push from the left foot, slowed to 2.2 m/s",
+    "5. Right forward outside, 3.8 m, clockwise",
+    "6. Three turn to backward, on the right foot",
+  ]
   expect lines[29] == "29. Right forward inside, 5.6 m, counterclockwise"
   details = tab.texts(css("li small"))
   for i, title in tab.texts(css("li .title")) {
